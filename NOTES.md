@@ -1,0 +1,17 @@
+# Notes
+
+## Open questions
+- **Is a delegate whose card is out of its desk still "waiting"?** They keep their place, but have no microphone, so the chair's call passes over them until the card is back. A repeat speaker can therefore be called while a first-time speaker is walking to another desk. The alternative would let someone who has gone home hold up their side.
+- **Does the limit count the chair's microphone?** Here it does, and one channel is always kept for the chair, so nobody is cut off when the chair speaks.
+- **Is an allowance for one speech, or for the whole debate?** Here it's for the whole debate, since used time follows the card.
+- **What does "by side" mean?** Here government, opposition and crossbench take turns.
+- **Should only the chair's console be able to give the chair's commands?** The spec has no sign-in, so any connection may play any desk, or the chair.
+
+## Rules that must always hold
+1. The chair can always be heard.
+2. No more microphones are open than the limit allows.
+3. A first-time speaker who is waiting at a desk goes before every repeat speaker on their side.
+4. My used time and my place in the queue follow my card to another desk.
+5. My clock runs only while I have the floor, and stands still during an interjection that I accepted.
+6. Nobody speaks for longer than their allowance.
+7. A console that follows the events sees the same as one that polls.
