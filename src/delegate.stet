@@ -1,0 +1,16 @@
+// A delegate, and the words that describe one.
+
+const max_card_size = 32
+
+// The name on a card. Replies print it as one word, so it has no spaces or control characters.
+pub type Card = Text where is_card(it)
+
+fn is_card(name: Str) -> Bool {
+  1 <= name.size <= max_card_size
+    and name[0] is 'a'..='z' | '0'..='9'
+    and name.bytes.all(byte => byte is 'a'..='z' | '0'..='9' | '-' | '_')
+}
+
+pub type Side = government | opposition | crossbench
+
+pub data Delegate { card: Card, side: Side }

@@ -1,0 +1,60 @@
+// These tests run the real main on a simulated network and clock, so a wait takes no time and a
+// race can be repeated.
+import tasks
+import server/scenarios { checkpoint, send_sigterm, write_bytes }
+
+fn with_server(scenario: fn()) {
+  scenarios.run(main, settings: ["--listen", "127.0.0.1:8090"], scenario)
+}
+
+// Sends text on the named connection, which stays open, and returns what arrives within a second.
+fn send(connection: Str, text: Str) -> Text {
+  write_bytes(connection, text, 1s).bytes().utf8_lossy()
+}
+
+test "every connection sees the same chamber" with scenarios {
+  with_server(() => {
+    expect send("desks", "issue ana government\r\n\nISSUE Bo Opposition\n") == "ok\nok\n"
+    expect send("console", "status\n")
+      == "ok lines=2\ncard ana side=government\ncard bo side=opposition\n"
+  })
+}
+
+test "bad arguments leave the connection open, and an unknown command closes it" with scenarios {
+  with_server(() => {
+    expect send("a", "issue ana\nissue ana government\n") == "error bad_arguments\nok\n"
+
+    reply = write_bytes("a", "heckle\nstatus\n", 1s)
+    expect reply.bytes() == "error unknown_command\n"
+    expect reply.is_closed()
+  })
+}
+
+test "a line that's too long closes the connection" with scenarios {
+  with_server(() => {
+    reply = write_bytes("a", "issue {"a".repeat(300)} government\n", 1s)
+    expect reply.bytes() == "error line_too_long\n"
+    expect reply.is_closed()
+  })
+}
+
+test "a card that several clients issue at once is issued once" with scenarios {
+  with_server(() => {
+    replies = simulate(
+      only: [],
+      () => tasks.map_index(3, i => send("client-{i}", "issue ana government\n")),
+    )
+    expect replies.sorted() == ["error card_exists\n", "error card_exists\n", "ok\n"]
+  })
+}
+
+test "a shutdown doesn't wait for an idle client" with scenarios {
+  with_server(() => {
+    expect send("a", "issue ana government\n") == "ok\n"
+    since = checkpoint()
+    send_sigterm()
+    expect since.exit_codes() == [0]
+    elapsed_ms = checkpoint().at - since.at
+    expect elapsed_ms < 1000
+  })
+}

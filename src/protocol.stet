@@ -1,0 +1,33 @@
+// Parses a line into a request. README.md describes the protocol.
+import ./delegate { Card, Side }
+
+// A request that may change the chamber.
+pub type Command = | issue(card: Card, side: Side)
+
+pub type Request = command(Command) | status
+
+// The client is sent the case's name.
+pub type ParseError = unknown_command | bad_arguments
+
+pub fn parse(line: [u8]) -> Request {
+  text = line.utf8_lossy().lower_ascii()
+  words = text.words().list()
+  [verb, ..] = words else fail ParseError.unknown_command
+  arguments = words[1..]
+  request: Request? = match verb {
+    "issue" => parse_issue(arguments)
+    "status" => without_arguments(arguments, :status)
+    else => fail ParseError.unknown_command
+  }
+
+  request else fail ParseError.bad_arguments
+}
+
+fn without_arguments(arguments: [Str], take request: Request) -> Request? {
+  if arguments.is_empty() { request } else { none }
+}
+
+fn parse_issue(arguments: [Str]) -> Request? {
+  [card, side] = arguments else return none
+  :command(:issue(try Card.of(card), try Side.from_name(side)))
+}

@@ -1,0 +1,23 @@
+expect parse("  ISSUE  Ana-2\tcrossbench ") == :command(:issue("ana-2", :crossbench))
+
+test "a line that doesn't begin with a command is unknown" {
+  expect parse(each("", "GET / HTTP/1.1", "statuses")) fails :unknown_command
+}
+
+test "a command's arguments are checked" {
+  line = each(
+    "status now",
+    "issue ana",
+    "issue ana lords",
+    "issue ana government twice",
+    "issue - government",
+    "issue a=b government",
+    "issue zoë government",
+    "issue abcdefghijklmnopqrstuvwxyz0123456 government",
+  )
+  expect parse(line) fails :bad_arguments
+}
+
+test "no line makes the parser panic" (line: List<u8>) {
+  _ = parse(line) catch _ { return }
+}
