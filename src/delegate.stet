@@ -13,4 +13,8 @@ fn is_card(name: Str) -> Bool {
 
 pub type Side = government | opposition | crossbench
 
-pub data Delegate { card: Card, side: Side }
+pub data Delegate {
+  card: Card,
+  side: Side,
+  desk: Int? = none,  // The desk that the card is in.
+}

@@ -1,4 +1,4 @@
-// chamber --listen HOST:PORT
+// chamber --listen HOST:PORT [--desks N]
 //
 // Plays a debating chamber's chain of microphone units. README.md describes the protocol.
 
@@ -6,18 +6,21 @@ import cli
 import net
 import tasks
 import server/listener
+import ./chamber { DeskCount, Setup }
 import ./state { Shared }
 import ./talk
 
 data Options is cli.Cli {
-  listen: net.Address,  // where consoles and desks connect
+  listen: net.Address,    // where consoles and desks connect
+  desks: DeskCount = 40,  // how many desks the hall has
 }
 
 // The exit code is 2 for a bad option, and 1 for any other failure.
 fn main() {
   options = cli.read<Options>("chamber")
   address = options.listen
-  with Shared = state.new() {
+  setup = Setup { desks: options.desks }
+  with Shared = state.new(setup) {
     has_listened = listener.serve(
       address.host,
       address.port,

@@ -2,7 +2,7 @@
 import ./delegate { Card, Side }
 
 // A request that may change the chamber.
-pub type Command = | issue(card: Card, side: Side)
+pub type Command = issue(card: Card, side: Side) | insert(desk: Int, card: Card) | remove(desk: Int)
 
 pub type Request = command(Command) | status
 
@@ -16,6 +16,8 @@ pub fn parse(line: [u8]) -> Request {
   arguments = words[1..]
   request: Request? = match verb {
     "issue" => parse_issue(arguments)
+    "insert" => parse_insert(arguments)
+    "remove" => parse_desk(arguments, desk => :remove(desk))
     "status" => without_arguments(arguments, :status)
     else => fail ParseError.unknown_command
   }
@@ -31,3 +33,15 @@ fn parse_issue(arguments: [Str]) -> Request? {
   [card, side] = arguments else return none
   :command(:issue(try Card.of(card), try Side.from_name(side)))
 }
+
+fn parse_insert(arguments: [Str]) -> Request? {
+  [desk, card] = arguments else return none
+  :command(:insert(try parse_number(desk), try Card.of(card)))
+}
+
+fn parse_desk(arguments: [Str], make_command: fn(Int) -> Command) -> Request? {
+  [desk] = arguments else return none
+  :command(make_command(try parse_number(desk)))
+}
+
+fn parse_number(word: Str) -> Size? { Size.of(try word.parse_digits(10)) }

@@ -7,6 +7,10 @@ test "a line that doesn't begin with a command is unknown" {
 test "a command's arguments are checked" {
   line = each(
     "status now",
+    "insert ana 1",
+    "remove",
+    "remove -1",
+    "remove 99999999999999999999",
     "issue ana",
     "issue ana lords",
     "issue ana government twice",

@@ -1,0 +1,28 @@
+// Issuing cards, and moving them between desks.
+part of chamber
+
+pub fn Chamber.issue_card(edit self, card: Card, side: Side) {
+  if @delegates.any(delegate => delegate.card == card) { fail Refusal.card_exists }
+  if @delegates.size >= max_cards { fail Refusal.too_many_cards }
+  @delegates.push(Delegate { card, side })
+}
+
+pub fn Chamber.insert_card(edit self, desk: Int, card: Card) {
+  // The card goes to that desk, and brings everything else about its delegate with it.
+  claim @delegates.size == old @delegates.size
+  claim if succeeds {
+    @delegates.any(delegate => delegate.card == card and delegate.desk == desk)
+  }
+
+  claim every i, was in old @delegates {
+    @delegates[i] == was or (was.card == card and @delegates[i] == Delegate { ..was, desk })
+  }
+
+  @check_desk(desk)
+  holder = @holder_of(card)
+  if @delegates[holder].desk is not none { fail Refusal.card_in_use }
+  if @delegates.any(delegate => delegate.desk == desk) { fail Refusal.desk_in_use }
+  @delegates[holder].desk = desk
+}
+
+pub fn Chamber.remove_card(edit self, desk: Int) { @delegates[@occupant_of(desk)].desk = none }

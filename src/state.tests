@@ -1,0 +1,67 @@
+// Each test plays part of a debate, in the protocol's own words.
+import ./protocol
+
+const small_hall = Setup { desks: 9 }
+
+// Returns the reply to a line, without its last newline.
+fn State.say(edit self, line: Str) -> Text {
+  request = protocol.parse(line) catch error { panic("{line}: {error.name}") }
+  @answer(request).trim_end()
+}
+
+// Sends commands that all have to succeed, with "; " between them.
+fn State.play(edit self, commands: Str) {
+  for command in commands.split(';') {
+    reply = @say(command)
+    if not reply.starts_with("ok") { panic("{command}: {reply}") }
+  }
+}
+
+// Returns the values of some of a card's fields in the status, with "-" for one that's left out.
+fn State.show(edit self, card: Str, keys: Str) -> Text {
+  status = @say("status")
+  lines = status.lines()
+  line = lines.first_where(each => each.starts_with("card {card} ")) else panic("no {card}")
+  words = line.words().list()
+  keys.words()
+    .map(key => {
+      values = words.filter_map(word => word.strip_prefix("{key}="))
+      "{values.first() else "-"}"
+    })
+    .join(" ")
+}
+
+// The government has desks 1 to 3, the opposition 4 and 5, and the crossbench 6.
+fn seated(setup: Setup = small_hall) -> State {
+  var state = State.new(setup)
+  state.play("issue ana government; issue bo government; issue cy government")
+  state.play("issue di opposition; issue ed opposition; issue flo crossbench")
+  state.play("insert 1 ana; insert 2 bo; insert 3 cy; insert 4 di; insert 5 ed; insert 6 flo")
+  state
+}
+
+// ## Cards
+
+test "a card moves to another desk" {
+  var state = seated()
+  state.play("remove 1")
+  expect state.show("ana", "side desk") == "government -"
+  state.play("insert 9 ana")
+  expect state.show("ana", "side desk") == "government 9"
+}
+
+test "a card is in one desk, and a desk holds one card" {
+  var state = seated()
+  expect state.say("insert 7 ana") == "error card_in_use"
+  state.play("remove 1")
+  expect state.say("insert 2 ana") == "error desk_in_use"
+  expect state.say("remove 1") == "error no_card"
+}
+
+test "only the hall's desks and the issued cards exist" {
+  var state = seated()
+  state.play("remove 1")
+  expect state.say("insert {each(0, 10)} ana") == "error no_such_desk"
+  expect state.say("remove 10") == "error no_such_desk"
+  expect state.say("insert 1 zed") == "error no_such_card"
+}
