@@ -9,7 +9,7 @@ pub fn Chamber.issue_card(edit self, card: Card, side: Side) {
 
 pub fn Chamber.insert_card(edit self, desk: Int, card: Card) {
   // The card goes to that desk, and brings everything else about its delegate with it.
-  claim @delegates.size == old @delegates.size
+  claim @delegates.size == old @delegates.size and @side_in_turn == old @side_in_turn
   claim if succeeds {
     @delegates.any(delegate => delegate.card == card and delegate.desk == desk)
   }
@@ -25,4 +25,12 @@ pub fn Chamber.insert_card(edit self, desk: Int, card: Card) {
   @delegates[holder].desk = desk
 }
 
-pub fn Chamber.remove_card(edit self, desk: Int) { @delegates[@occupant_of(desk)].desk = none }
+pub fn Chamber.remove_card(edit self, desk: Int) {
+  // Nobody's place in the queue changes.
+  claim @delegates.size == old @delegates.size and @side_in_turn == old @side_in_turn
+  claim every i, was in old @delegates {
+    @delegates[i] == Delegate { ..was, desk: @delegates[i].desk }
+  }
+
+  @delegates[@occupant_of(desk)].desk = none
+}

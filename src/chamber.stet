@@ -1,6 +1,6 @@
 // The chamber and its rules. Nothing here waits or reads a clock, and other modules can only change
 // a Chamber through its methods. A method that refuses a command changes nothing.
-part cards
+part cards, queue
 
 import ./delegate { Card, Delegate, Side }
 
@@ -21,13 +21,22 @@ pub type Refusal =
   | card_in_use
   | desk_in_use
   | no_card
+  | already_waiting
+  | not_waiting
 
 pub type Chamber {
   pub readonly setup: Setup,
 
   // Delegates are never removed or reordered, so an index identifies one.
   pub readonly delegates: List<Delegate> = [],
+  next_ticket: Size = 0,
+  side_in_turn: Side = :government,  // The side that's called next, if it has anyone ready.
 }
+  // A new request goes behind those that were made before it.
+  claim every delegate in @delegates {
+    if delegate.ticket is some(ticket) { ticket < @next_ticket }
+  }
+
   // A desk holds one card at most.
   claim every i in 0..@delegates.size {
     every j in 0..@delegates.size {

@@ -17,4 +17,11 @@ pub data Delegate {
   card: Card,
   side: Side,
   desk: Int? = none,  // The desk that the card is in.
+  turns: Size = 0,    // How many times the chair has called them.
+  // They have one while they're in the queue. Later requests get higher ones.
+  ticket: Size? = none,
 }
+
+// Whether the chair could call them now. A delegate whose card is out keeps their place, but has no
+// microphone to speak into.
+pub fn Delegate.is_ready(self) -> Bool { @ticket is not none and @desk is not none }

@@ -15,8 +15,13 @@ fn send(connection: Str, text: Str) -> Text {
 test "every connection sees the same chamber" with scenarios {
   with_server(() => {
     expect send("desks", "issue ana government\r\n\nISSUE Bo Opposition\n") == "ok\nok\n"
-    expect send("console", "status\n")
-      == "ok lines=2\ncard ana side=government\ncard bo side=opposition\n"
+    expect send("desks", "insert 7 bo\nspeak 7\n") == "ok\nok\n"
+    expect send("console", "status\n").lines() == [
+      "ok lines=3",
+      "next bo",
+      "card ana side=government light=off turns=0",
+      "card bo side=opposition desk=7 light=waiting place=1 turns=0",
+    ]
   })
 }
 

@@ -2,7 +2,12 @@
 import ./delegate { Card, Side }
 
 // A request that may change the chamber.
-pub type Command = issue(card: Card, side: Side) | insert(desk: Int, card: Card) | remove(desk: Int)
+pub type Command =
+  | issue(card: Card, side: Side)
+  | insert(desk: Int, card: Card)
+  | remove(desk: Int)
+  | speak(desk: Int)
+  | withdraw(desk: Int)
 
 pub type Request = command(Command) | status
 
@@ -18,6 +23,8 @@ pub fn parse(line: [u8]) -> Request {
     "issue" => parse_issue(arguments)
     "insert" => parse_insert(arguments)
     "remove" => parse_desk(arguments, desk => :remove(desk))
+    "speak" => parse_desk(arguments, desk => :speak(desk))
+    "withdraw" => parse_desk(arguments, desk => :withdraw(desk))
     "status" => without_arguments(arguments, :status)
     else => fail ParseError.unknown_command
   }

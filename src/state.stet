@@ -28,6 +28,8 @@ fn run(edit chamber: Chamber, command: Command) -> Text {
     :issue(card, side) => chamber.issue_card(card, side)
     :insert(desk, card) => chamber.insert_card(desk, card)
     :remove(desk) => chamber.remove_card(desk)
+    :speak(desk) => chamber.request_to_speak(desk)
+    :withdraw(desk) => chamber.withdraw_request(desk)
   }
 
   "ok\n"

@@ -1,0 +1,63 @@
+// The speaking queue. The sides take turns. Within a side, those who have had fewer turns go first,
+// and then those who asked first.
+part of chamber
+
+pub fn Chamber.request_to_speak(edit self, desk: Int) {
+  edit delegate = @delegates[@occupant_of(desk)]
+  if delegate.ticket is not none { fail Refusal.already_waiting }
+  delegate.ticket = @next_ticket
+  @next_ticket += 1
+}
+
+pub fn Chamber.withdraw_request(edit self, desk: Int) {
+  edit delegate = @delegates[@occupant_of(desk)]
+  if delegate.ticket is none { fail Refusal.not_waiting }
+  delegate.ticket = none
+}
+
+// Returns everyone in a side's queue, in order, including those whose cards are out.
+pub fn Chamber.queue_of(self, side: Side) -> List<Size> {
+  var waiting = List<(Size, Size, Size)>()
+  for index, delegate in @delegates {
+    if delegate.side == side and delegate.ticket is some(ticket) {
+      waiting.push((delegate.turns, ticket, index))
+    }
+  }
+
+  waiting.sorted().map(((_, _, index)) => index)
+}
+
+// Returns the delegate whom the chair would call now.
+pub fn Chamber.next_speaker(self) -> Size? {
+  claim (result is none) == not @delegates.any(delegate => delegate.is_ready())
+  claim if result is some(next) {
+    next < @delegates.size and @delegates[next].is_ready() and every other in @delegates {
+      if other.is_ready() { not goes_before(other, @delegates[next], @side_in_turn) }
+    }
+  }
+
+  var best: Size? = none
+  for index, delegate in @delegates {
+    if not delegate.is_ready() { continue }
+    if best is some(leader) and not goes_before(delegate, @delegates[leader], @side_in_turn) {
+      continue
+    }
+
+    best = index
+  }
+
+  best
+}
+
+fn goes_before(one: Delegate, other: Delegate, side_in_turn: Side) -> Bool {
+  if one.side != other.side {
+    return turns_until(one.side, side_in_turn) < turns_until(other.side, side_in_turn)
+  }
+
+  if one.turns != other.turns { return one.turns < other.turns }
+  one.ticket is some(mine) and other.ticket is some(theirs) and mine < theirs
+}
+
+fn turns_until(side: Side, side_in_turn: Side) -> Int {
+  (Int(side) - Int(side_in_turn)).floor_mod(Side.all.size)
+}
