@@ -2,7 +2,7 @@
 import ./chamber { Chamber }
 import ./delegate { Card, Delegate, Side }
 
-pub type Light = off | waiting
+pub type Light = off | waiting | speaking
 
 pub data Row {
   card: Card,
@@ -13,10 +13,11 @@ pub data Row {
   turns: Size,
 }
 
-pub type Line = next(Card?) | card(Row)
+pub type Line = chair(is_on: Bool) | next(Card?) | card(Row)
 
 pub fn lines(chamber: Chamber) -> List<Line> {
-  var board: List<Line> = [:next(chamber.next_speaker().map(next => chamber.delegates[next].card))]
+  next = chamber.next_speaker().map(index => chamber.delegates[index].card)
+  var board: List<Line> = [:chair(chamber.chair_is_on), :next(next)]
   for index, place in places(chamber) { board.push(:card(row(chamber, index, place))) }
 
   board
@@ -37,14 +38,22 @@ fn row(chamber: Chamber, index: Size, place: Size?) -> Row {
     card: delegate.card,
     side: delegate.side,
     desk: delegate.desk,
-    light: if delegate.ticket is none { :off } else { :waiting },
+    light: light(delegate),
     place,
     turns: delegate.turns,
   }
 }
 
+fn light(delegate: Delegate) -> Light {
+  match delegate.role {
+    :listening => if delegate.ticket is none { :off } else { :waiting }
+    :speaking => :speaking
+  }
+}
+
 pub fn Line.render(self) -> Text {
   match self {
+    :chair(is_on) => if is_on { "chair on" } else { "chair off" }
     :next(card) => if card is some(name) { "next {name}" } else { "next -" }
     :card(row) => row.render()
   }

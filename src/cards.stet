@@ -25,12 +25,15 @@ pub fn Chamber.insert_card(edit self, desk: Int, card: Card) {
   @delegates[holder].desk = desk
 }
 
+// Removing a card also closes its microphone.
 pub fn Chamber.remove_card(edit self, desk: Int) {
   // Nobody's place in the queue changes.
   claim @delegates.size == old @delegates.size and @side_in_turn == old @side_in_turn
   claim every i, was in old @delegates {
-    @delegates[i] == Delegate { ..was, desk: @delegates[i].desk }
+    @delegates[i] == Delegate { ..was, desk: @delegates[i].desk, role: @delegates[i].role }
   }
 
-  @delegates[@occupant_of(desk)].desk = none
+  occupant = @occupant_of(desk)
+  @delegates[occupant].role = :listening
+  @delegates[occupant].desk = none
 }

@@ -1,15 +1,19 @@
 // The chamber and its rules. Nothing here waits or reads a clock, and other modules can only change
 // a Chamber through its methods. A method that refuses a command changes nothing.
-part cards, queue
+part cards, queue, floor
 
-import ./delegate { Card, Delegate, Side }
+import ./delegate { Card, Delegate, Side, following }
 
 pub const max_cards = 1000
 
 pub type DeskCount = Int where 1 <= it <= max_cards
 
+// The chair has one of them, so a debate needs at least two.
+pub type MicrophoneCount = Int where 2 <= it <= max_cards + 1
+
 pub data Setup {
-  desks: DeskCount,  // Desks are numbered from 1.
+  desks: DeskCount,              // Desks are numbered from 1.
+  microphones: MicrophoneCount,  // How many may be open at once, counting the chair's.
 }
 
 // Why a command was refused. The client is sent the case's name.
@@ -23,15 +27,38 @@ pub type Refusal =
   | no_card
   | already_waiting
   | not_waiting
+  | already_speaking
+  | not_speaking
+  | nobody_waiting
+  | no_channel
 
 pub type Chamber {
   pub readonly setup: Setup,
 
   // Delegates are never removed or reordered, so an index identifies one.
   pub readonly delegates: List<Delegate> = [],
+  pub readonly chair_is_on: Bool = false,
   next_ticket: Size = 0,
   side_in_turn: Side = :government,  // The side that's called next, if it has anyone ready.
 }
+  // **The limit.** The delegates' open microphones always leave a channel for the chair's.
+  claim @delegates.count(delegate => delegate.has_open_microphone()) + 1 <= @setup.microphones
+
+  // **First-time speakers.** No method gives a repeat speaker the floor ahead of one on their side.
+  claim every method {
+    old @delegates.size <= @delegates.size and every i, was in old @delegates {
+      if was.turns > 0 and was.role is not :speaking and @delegates[i].role is :speaking {
+        every other in old @delegates {
+          other.side != was.side or other.turns > 0 or other.ticket is none or other.desk is none
+        }
+      }
+    }
+  }
+
+  // No microphone is left open at an empty desk, and a speaker isn't also in the queue.
+  claim every delegate in @delegates { delegate.role is :listening or delegate.desk is not none }
+  claim every delegate in @delegates { delegate.role is not :speaking or delegate.ticket is none }
+
   // A new request goes behind those that were made before it.
   claim every delegate in @delegates {
     if delegate.ticket is some(ticket) { ticket < @next_ticket }

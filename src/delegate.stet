@@ -13,11 +13,21 @@ fn is_card(name: Str) -> Bool {
 
 pub type Side = government | opposition | crossbench
 
+pub table following(side: Side) -> Side {
+  :government => :opposition
+  :opposition => :crossbench
+  :crossbench => :government
+}
+
+// What a delegate is doing now. Their place in the queue is separate from this.
+pub type Role = listening | speaking
+
 pub data Delegate {
   card: Card,
   side: Side,
   desk: Int? = none,  // The desk that the card is in.
-  turns: Size = 0,    // How many times the chair has called them.
+  role: Role = :listening,
+  turns: Size = 0,  // How many times the chair has called them.
   // They have one while they're in the queue. Later requests get higher ones.
   ticket: Size? = none,
 }
@@ -25,3 +35,5 @@ pub data Delegate {
 // Whether the chair could call them now. A delegate whose card is out keeps their place, but has no
 // microphone to speak into.
 pub fn Delegate.is_ready(self) -> Bool { @ticket is not none and @desk is not none }
+
+pub fn Delegate.has_open_microphone(self) -> Bool { @role is :speaking }

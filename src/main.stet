@@ -1,4 +1,4 @@
-// chamber --listen HOST:PORT [--desks N]
+// chamber --listen HOST:PORT [--desks N] [--microphones N]
 //
 // Plays a debating chamber's chain of microphone units. README.md describes the protocol.
 
@@ -6,20 +6,21 @@ import cli
 import net
 import tasks
 import server/listener
-import ./chamber { DeskCount, Setup }
+import ./chamber { DeskCount, MicrophoneCount, Setup }
 import ./state { Shared }
 import ./talk
 
 data Options is cli.Cli {
-  listen: net.Address,    // where consoles and desks connect
-  desks: DeskCount = 40,  // how many desks the hall has
+  listen: net.Address,               // where consoles and desks connect
+  desks: DeskCount = 40,             // how many desks the hall has
+  microphones: MicrophoneCount = 4,  // how many may be open at once, counting the chair's
 }
 
 // The exit code is 2 for a bad option, and 1 for any other failure.
 fn main() {
   options = cli.read<Options>("chamber")
   address = options.listen
-  setup = Setup { desks: options.desks }
+  setup = Setup { desks: options.desks, microphones: options.microphones }
   with Shared = state.new(setup) {
     has_listened = listener.serve(
       address.host,

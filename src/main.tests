@@ -17,7 +17,8 @@ test "every connection sees the same chamber" with scenarios {
     expect send("desks", "issue ana government\r\n\nISSUE Bo Opposition\n") == "ok\nok\n"
     expect send("desks", "insert 7 bo\nspeak 7\n") == "ok\nok\n"
     expect send("console", "status\n").lines() == [
-      "ok lines=3",
+      "ok lines=4",
+      "chair off",
       "next bo",
       "card ana side=government light=off turns=0",
       "card bo side=opposition desk=7 light=waiting place=1 turns=0",
@@ -50,6 +51,20 @@ test "a card that several clients issue at once is issued once" with scenarios {
       () => tasks.map_index(3, i => send("client-{i}", "issue ana government\n")),
     )
     expect replies.sorted() == ["error card_exists\n", "error card_exists\n", "ok\n"]
+  })
+}
+
+test "consoles that call speakers at once can't exceed the limit" with scenarios {
+  with_server(() => {
+    for desk in 1..=5 {
+      expect send("desks", "issue d{desk} government\ninsert {desk} d{desk}\nspeak {desk}\n")
+        == "ok\nok\nok\n"
+    }
+
+    replies = simulate(only: [], () => tasks.map_index(5, i => send("console-{i}", "next\n")))
+    expect replies.sorted()
+      == ["error no_channel\n", "error no_channel\n", "ok d1\n", "ok d2\n", "ok d3\n"]
+    expect send("chair", "chair on\n") == "ok\n"
   })
 }
 

@@ -8,6 +8,9 @@ pub type Command =
   | remove(desk: Int)
   | speak(desk: Int)
   | withdraw(desk: Int)
+  | stop(desk: Int)
+  | chair(is_on: Bool)
+  | next
 
 pub type Request = command(Command) | status
 
@@ -25,6 +28,9 @@ pub fn parse(line: [u8]) -> Request {
     "remove" => parse_desk(arguments, desk => :remove(desk))
     "speak" => parse_desk(arguments, desk => :speak(desk))
     "withdraw" => parse_desk(arguments, desk => :withdraw(desk))
+    "stop" => parse_desk(arguments, desk => :stop(desk))
+    "chair" => parse_chair(arguments)
+    "next" => without_arguments(arguments, :command(:next))
     "status" => without_arguments(arguments, :status)
     else => fail ParseError.unknown_command
   }
@@ -44,6 +50,14 @@ fn parse_issue(arguments: [Str]) -> Request? {
 fn parse_insert(arguments: [Str]) -> Request? {
   [desk, card] = arguments else return none
   :command(:insert(try parse_number(desk), try Card.of(card)))
+}
+
+fn parse_chair(arguments: [Str]) -> Request? {
+  match arguments {
+    ["on"] => :command(:chair(true))
+    ["off"] => :command(:chair(false))
+    else => none
+  }
 }
 
 fn parse_desk(arguments: [Str], make_command: fn(Int) -> Command) -> Request? {

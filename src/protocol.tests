@@ -8,6 +8,9 @@ test "a command's arguments are checked" {
   line = each(
     "status now",
     "insert ana 1",
+    "chair",
+    "chair up",
+    "next 1",
     "remove",
     "remove -1",
     "remove 99999999999999999999",

@@ -5,6 +5,7 @@ part of chamber
 pub fn Chamber.request_to_speak(edit self, desk: Int) {
   edit delegate = @delegates[@occupant_of(desk)]
   if delegate.ticket is not none { fail Refusal.already_waiting }
+  if delegate.role is :speaking { fail Refusal.already_speaking }
   delegate.ticket = @next_ticket
   @next_ticket += 1
 }

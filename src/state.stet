@@ -30,6 +30,9 @@ fn run(edit chamber: Chamber, command: Command) -> Text {
     :remove(desk) => chamber.remove_card(desk)
     :speak(desk) => chamber.request_to_speak(desk)
     :withdraw(desk) => chamber.withdraw_request(desk)
+    :stop(desk) => chamber.stop(desk)
+    :chair(is_on) => chamber.switch_chair(is_on)
+    :next => return "ok {chamber.call_next()}\n"
   }
 
   "ok\n"

@@ -1,7 +1,7 @@
 // Each test plays part of a debate, in the protocol's own words.
 import ./protocol
 
-const small_hall = Setup { desks: 9 }
+const small_hall = Setup { desks: 9, microphones: 3 }
 
 // Returns the reply to a line, without its last newline.
 fn State.say(edit self, line: Str) -> Text {
@@ -100,4 +100,71 @@ test "a place follows its card, and doesn't stay with the desk" {
   state.play("insert 9 ana")
   expect state.show("ana", "desk place") == "9 1"
   expect state.say("status").lines().has("next ana")
+}
+
+// ## The floor
+
+// Lets everyone who is waiting speak, one at a time, and returns their cards.
+fn State.hear_everyone(edit self) -> Text {
+  var heard = List<Text>()
+  loop {
+    reply = @say("next")
+    if reply == "error nobody_waiting" { return heard.join(" ") }
+    card = reply.trim_prefix("ok ")
+    @play("stop {@show(card, "desk")}")
+    heard.push(card)
+  }
+}
+
+test "the sides take turns, and one with nobody waiting is passed over" {
+  var state = seated()
+  state.play("speak 6; speak 5; speak 4; speak 1; speak 2; speak 3")
+  expect state.hear_everyone() == "ana ed flo bo di cy"
+
+  state.play("speak 1; speak 4")
+  expect state.hear_everyone() == "di ana"
+}
+
+test "those who have had fewer turns go first" {
+  var state = seated()
+  state.play("speak 1; next; stop 1; speak 1; next; stop 1; speak 2; next; stop 2")
+  state.play("speak 1; speak 2; speak 3")
+  expect state.show("ana", "turns place") == "2 3"
+  expect state.hear_everyone() == "cy bo ana"
+}
+
+test "moving to another desk doesn't make anyone a first-time speaker" {
+  var state = seated()
+  state.play("speak 1; next; remove 1; insert 9 ana; speak 9; speak 2")
+  expect state.hear_everyone() == "bo ana"
+}
+
+test "a delegate whose card is out doesn't hold up their side" {
+  var state = seated()
+  state.play("speak 1; next; stop 1; speak 1; speak 2; remove 2")
+  expect state.hear_everyone() == "ana"
+  expect state.show("bo", "light place") == "waiting 1"
+}
+
+test "the last channel is the chair's, whether or not it's in use" {
+  var state = seated()
+  state.play("chair {each("on", "off")}; speak 1; speak 2; speak 4; next; next")
+  expect state.say("next") == "error no_channel"
+  expect state.show("bo", "light place turns") == "waiting 1 0"
+
+  state.play("chair on")
+  expect state.say("status").lines().has("chair on")
+  expect state.show("ana", "light") == "speaking"
+  expect state.show("di", "light") == "speaking"
+
+  state.play(each("stop 1", "remove 1"))
+  expect state.show("ana", "light") == "off"
+  expect state.say("next") == "ok bo"
+}
+
+test "a speaker can't queue, and a listener can't stop" {
+  var state = seated()
+  state.play("speak 1; next")
+  expect state.say("speak 1") == "error already_speaking"
+  expect state.say("stop 2") == "error not_speaking"
 }

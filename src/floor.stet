@@ -1,0 +1,50 @@
+// Opening and closing microphones.
+part of chamber
+
+pub fn Chamber.switch_chair(edit self, is_on: Bool) {
+  // **The chair** can always be heard, and cuts nobody off.
+  claim never panics
+  claim @chair_is_on == is_on and @delegates == old @delegates
+
+  @chair_is_on = is_on
+}
+
+// Gives the floor to the next in the queue, beside anyone who already has it.
+pub fn Chamber.call_next(edit self) -> Card {
+  // The chair is refused only if nobody is ready, or no channel is free.
+  claim succeeds
+    == ((old @delegates).any(delegate => delegate.is_ready())
+      and (old @delegates).count(delegate => delegate.has_open_microphone()) + 1
+        < @setup.microphones)
+
+  // The speaker is the one that was announced, the speech counts as a turn, and nobody else
+  // changes.
+  claim if succeeds {
+    (old self).next_speaker() is some(next)
+      and result == old @delegates[next].card
+      and @delegates[next].role is :speaking
+      and @delegates[next].turns == old @delegates[next].turns + 1
+      and every i, was in old @delegates { i == next or @delegates[i] == was }
+  }
+
+  next = @next_speaker() else fail Refusal.nobody_waiting
+  @check_free_channel()
+  edit speaker = @delegates[next]
+  speaker.role = :speaking
+  speaker.ticket = none
+  speaker.turns += 1
+  @side_in_turn = following(speaker.side)
+  speaker.card
+}
+
+// The delegate, or the chair, closes a desk's microphone.
+pub fn Chamber.stop(edit self, desk: Int) {
+  occupant = @occupant_of(desk)
+  if @delegates[occupant].role is :listening { fail Refusal.not_speaking }
+  @delegates[occupant].role = :listening
+}
+
+fn Chamber.check_free_channel(self) {
+  in_use = @delegates.count(delegate => delegate.has_open_microphone())
+  if in_use >= @setup.microphones - 1 { fail Refusal.no_channel }
+}
