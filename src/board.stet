@@ -1,8 +1,11 @@
-// What a console shows, as a list of lines.
+// What a console shows, as a list of lines. A line stays equal while time merely passes.
 import ./chamber { Chamber }
-import ./delegate { Card, Delegate, Side }
+import ./delegate { Card, Delegate, Millis, Side }
 
 pub type Light = off | waiting | speaking
+
+// A running clock is given by the time at which it would have read zero.
+pub type Stopwatch = stopped(used: Millis) | running(zero_at: Int)
 
 pub data Row {
   card: Card,
@@ -11,6 +14,8 @@ pub data Row {
   light: Light,
   place: Size?,  // In their side's queue, from 1.
   turns: Size,
+  stopwatch: Stopwatch,
+  allowance: Millis,
 }
 
 pub type Line = chair(is_on: Bool) | next(Card?) | card(Row)
@@ -41,6 +46,12 @@ fn row(chamber: Chamber, index: Size, place: Size?) -> Row {
     light: light(delegate),
     place,
     turns: delegate.turns,
+    stopwatch: if chamber.is_clock_running(index) {
+      :running(chamber.now - delegate.used)
+    } else {
+      :stopped(delegate.used)
+    },
+    allowance: delegate.allowance,
   }
 }
 
@@ -51,19 +62,24 @@ fn light(delegate: Delegate) -> Light {
   }
 }
 
-pub fn Line.render(self) -> Text {
+pub fn Line.render(self, now: Millis) -> Text {
   match self {
     :chair(is_on) => if is_on { "chair on" } else { "chair off" }
     :next(card) => if card is some(name) { "next {name}" } else { "next -" }
-    :card(row) => row.render()
+    :card(row) => row.render(now)
   }
 }
 
-fn Row.render(self) -> Text {
+fn Row.render(self, now: Millis) -> Text {
+  used = match @stopwatch {
+    :stopped(reading) => Int(reading)
+    :running(zero_at) => now - zero_at
+  }
+
   var text = "card {@card} side={@side.name}"
   if @desk is some(desk) { text.add(" desk={desk}") }
   text.add(" light={@light.name}")
   if @place is some(place) { text.add(" place={place}") }
-  text.add(" turns={@turns}")
+  text.add(" turns={@turns} used={used} left={@allowance - used}")
   text
 }

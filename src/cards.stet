@@ -4,16 +4,21 @@ part of chamber
 pub fn Chamber.issue_card(edit self, card: Card, side: Side) {
   if @delegates.any(delegate => delegate.card == card) { fail Refusal.card_exists }
   if @delegates.size >= max_cards { fail Refusal.too_many_cards }
-  @delegates.push(Delegate { card, side })
+  @delegates.push(Delegate { card, side, allowance: @setup.allowance })
 }
 
 pub fn Chamber.insert_card(edit self, desk: Int, card: Card) {
-  // The card goes to that desk, and brings everything else about its delegate with it.
-  claim @delegates.size == old @delegates.size and @side_in_turn == old @side_in_turn
+  // A card that's out can go in any free desk.
+  claim succeeds
+    == (1 <= desk <= @setup.desks
+      and (old @delegates).all(delegate => delegate.desk != desk)
+      and (old @delegates).any(delegate => delegate.card == card and delegate.desk is none))
   claim if succeeds {
     @delegates.any(delegate => delegate.card == card and delegate.desk == desk)
   }
 
+  // **Following the card.** It brings its used time, its turns and its ticket with it.
+  claim @delegates.size == old @delegates.size and @side_in_turn == old @side_in_turn
   claim every i, was in old @delegates {
     @delegates[i] == was or (was.card == card and @delegates[i] == Delegate { ..was, desk })
   }
@@ -27,10 +32,17 @@ pub fn Chamber.insert_card(edit self, desk: Int, card: Card) {
 
 // Removing a card also closes its microphone.
 pub fn Chamber.remove_card(edit self, desk: Int) {
-  // Nobody's place in the queue changes.
+  claim succeeds
+    == (1 <= desk <= @setup.desks and (old @delegates).any(delegate => delegate.desk == desk))
+
+  // **Following the card.** It leaves the desk, and nobody's used time, turns or ticket changes.
   claim @delegates.size == old @delegates.size and @side_in_turn == old @side_in_turn
   claim every i, was in old @delegates {
-    @delegates[i] == Delegate { ..was, desk: @delegates[i].desk, role: @delegates[i].role }
+    @delegates[i] == Delegate {
+      ..was,
+      desk: if succeeds and was.desk == desk { none } else { was.desk },
+      role: @delegates[i].role,
+    }
   }
 
   occupant = @occupant_of(desk)

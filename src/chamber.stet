@@ -1,8 +1,8 @@
 // The chamber and its rules. Nothing here waits or reads a clock, and other modules can only change
 // a Chamber through its methods. A method that refuses a command changes nothing.
-part cards, queue, floor
+part cards, queue, floor, clocks
 
-import ./delegate { Card, Delegate, Side, following }
+import ./delegate { Card, Delegate, Millis, Side, following }
 
 pub const max_cards = 1000
 
@@ -11,9 +11,13 @@ pub type DeskCount = Int where 1 <= it <= max_cards
 // The chair has one of them, so a debate needs at least two.
 pub type MicrophoneCount = Int where 2 <= it <= max_cards + 1
 
+// Time that's given to a delegate, in milliseconds: from a second to a day.
+pub type Grant = Int where 1000 <= it <= 86_400_000
+
 pub data Setup {
   desks: DeskCount,              // Desks are numbered from 1.
   microphones: MicrophoneCount,  // How many may be open at once, counting the chair's.
+  allowance: Grant,
 }
 
 // Why a command was refused. The client is sent the case's name.
@@ -31,6 +35,7 @@ pub type Refusal =
   | not_speaking
   | nobody_waiting
   | no_channel
+  | no_time_left
 
 pub type Chamber {
   pub readonly setup: Setup,
@@ -38,6 +43,7 @@ pub type Chamber {
   // Delegates are never removed or reordered, so an index identifies one.
   pub readonly delegates: List<Delegate> = [],
   pub readonly chair_is_on: Bool = false,
+  pub readonly now: Millis = 0,
   next_ticket: Size = 0,
   side_in_turn: Side = :government,  // The side that's called next, if it has anyone ready.
 }
@@ -55,6 +61,14 @@ pub type Chamber {
     }
   }
 
+  // **Allowances.** Nobody goes over theirs, and whoever has the floor or is waiting has some left.
+  claim every delegate in @delegates { delegate.used <= delegate.allowance }
+  claim every delegate in @delegates {
+    if delegate.role is :speaking or delegate.ticket is not none {
+      delegate.used < delegate.allowance
+    }
+  }
+
   // No microphone is left open at an empty desk, and a speaker isn't also in the queue.
   claim every delegate in @delegates { delegate.role is :listening or delegate.desk is not none }
   claim every delegate in @delegates { delegate.role is not :speaking or delegate.ticket is none }
@@ -62,6 +76,11 @@ pub type Chamber {
   // A new request goes behind those that were made before it.
   claim every delegate in @delegates {
     if delegate.ticket is some(ticket) { ticket < @next_ticket }
+  }
+
+  // A card belongs to one delegate.
+  claim every i in 0..@delegates.size {
+    every j in 0..@delegates.size { i == j or @delegates[i].card != @delegates[j].card }
   }
 
   // A desk holds one card at most.

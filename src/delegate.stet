@@ -11,6 +11,9 @@ fn is_card(name: Str) -> Bool {
     and name.bytes.all(byte => byte is 'a'..='z' | '0'..='9' | '-' | '_')
 }
 
+// A length of time, or a time since the server started.
+pub type Millis = Size
+
 pub type Side = government | opposition | crossbench
 
 pub table following(side: Side) -> Side {
@@ -27,7 +30,9 @@ pub data Delegate {
   side: Side,
   desk: Int? = none,  // The desk that the card is in.
   role: Role = :listening,
-  turns: Size = 0,  // How many times the chair has called them.
+  used: Millis = 0,
+  allowance: Millis,  // For the whole debate, however many turns they take.
+  turns: Size = 0,    // How many times the chair has called them.
   // They have one while they're in the queue. Later requests get higher ones.
   ticket: Size? = none,
 }

@@ -1,4 +1,4 @@
-// chamber --listen HOST:PORT [--desks N] [--microphones N]
+// chamber --listen HOST:PORT [--desks N] [--microphones N] [--allowance 3m]
 //
 // Plays a debating chamber's chain of microphone units. README.md describes the protocol.
 
@@ -10,17 +10,25 @@ import ./chamber { DeskCount, MicrophoneCount, Setup }
 import ./state { Shared }
 import ./talk
 
+type TimeLimit = Duration where 1s <= it <= 24h
+
 data Options is cli.Cli {
   listen: net.Address,               // where consoles and desks connect
   desks: DeskCount = 40,             // how many desks the hall has
   microphones: MicrophoneCount = 4,  // how many may be open at once, counting the chair's
+  allowance: TimeLimit = 3m,         // each delegate's speaking time for the debate
 }
 
 // The exit code is 2 for a bad option, and 1 for any other failure.
 fn main() {
   options = cli.read<Options>("chamber")
   address = options.listen
-  setup = Setup { desks: options.desks, microphones: options.microphones }
+  setup = Setup {
+    desks: options.desks,
+    microphones: options.microphones,
+    allowance: options.allowance.ms(),
+  }
+
   with Shared = state.new(setup) {
     has_listened = listener.serve(
       address.host,

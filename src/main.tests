@@ -1,7 +1,7 @@
 // These tests run the real main on a simulated network and clock, so a wait takes no time and a
 // race can be repeated.
 import tasks
-import server/scenarios { checkpoint, send_sigterm, write_bytes }
+import server/scenarios { checkpoint, move_clock, send_sigterm, wait, write_bytes }
 
 fn with_server(scenario: fn()) {
   scenarios.run(main, settings: ["--listen", "127.0.0.1:8090"], scenario)
@@ -16,12 +16,11 @@ test "every connection sees the same chamber" with scenarios {
   with_server(() => {
     expect send("desks", "issue ana government\r\n\nISSUE Bo Opposition\n") == "ok\nok\n"
     expect send("desks", "insert 7 bo\nspeak 7\n") == "ok\nok\n"
-    expect send("console", "status\n").lines() == [
-      "ok lines=4",
+    expect send("console", "status\n").lines()[1..] == [
       "chair off",
       "next bo",
-      "card ana side=government light=off turns=0",
-      "card bo side=opposition desk=7 light=waiting place=1 turns=0",
+      "card ana side=government light=off turns=0 used=0 left=180000",
+      "card bo side=opposition desk=7 light=waiting place=1 turns=0 used=0 left=180000",
     ]
   })
 }
@@ -65,6 +64,19 @@ test "consoles that call speakers at once can't exceed the limit" with scenarios
     expect replies.sorted()
       == ["error no_channel\n", "error no_channel\n", "ok d1\n", "ok d2\n", "ok d3\n"]
     expect send("chair", "chair on\n") == "ok\n"
+  })
+}
+
+test "a speech ends on time, though its connection closes and the date changes" with scenarios {
+  with_server(() => {
+    expect send("desk", "issue ana government\ninsert 1 ana\nspeak 1\nnext\n")
+      == "ok\nok\nok\nok ana\n"
+    scenarios.close("desk")
+    move_clock(each(-1h, 1h))
+    wait(179s)
+    expect send("console", "status\n").contains("light=speaking")
+    wait(1s)
+    expect send("console", "status\n").contains("light=off turns=1 used=180000 left=0")
   })
 }
 

@@ -1,4 +1,5 @@
 // Parses a line into a request. README.md describes the protocol.
+import ./chamber { Grant }
 import ./delegate { Card, Side }
 
 // A request that may change the chamber.
@@ -11,6 +12,7 @@ pub type Command =
   | stop(desk: Int)
   | chair(is_on: Bool)
   | next
+  | extend(card: Card, extra: Grant)
 
 pub type Request = command(Command) | status
 
@@ -31,6 +33,7 @@ pub fn parse(line: [u8]) -> Request {
     "stop" => parse_desk(arguments, desk => :stop(desk))
     "chair" => parse_chair(arguments)
     "next" => without_arguments(arguments, :command(:next))
+    "extend" => parse_extend(arguments)
     "status" => without_arguments(arguments, :status)
     else => fail ParseError.unknown_command
   }
@@ -58,6 +61,12 @@ fn parse_chair(arguments: [Str]) -> Request? {
     ["off"] => :command(:chair(false))
     else => none
   }
+}
+
+fn parse_extend(arguments: [Str]) -> Request? {
+  [card, seconds] = arguments else return none
+  millis = try Int(try parse_number(seconds)).checked_mul(1000)
+  :command(:extend(try Card.of(card), try Grant.of(millis)))
 }
 
 fn parse_desk(arguments: [Str], make_command: fn(Int) -> Command) -> Request? {

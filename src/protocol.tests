@@ -11,6 +11,9 @@ test "a command's arguments are checked" {
     "chair",
     "chair up",
     "next 1",
+    "extend ana 0",
+    "extend ana 86401",
+    "extend ana 72057594037927936",
     "remove",
     "remove -1",
     "remove 99999999999999999999",

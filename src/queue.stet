@@ -6,6 +6,7 @@ pub fn Chamber.request_to_speak(edit self, desk: Int) {
   edit delegate = @delegates[@occupant_of(desk)]
   if delegate.ticket is not none { fail Refusal.already_waiting }
   if delegate.role is :speaking { fail Refusal.already_speaking }
+  if delegate.used == delegate.allowance { fail Refusal.no_time_left }
   delegate.ticket = @next_ticket
   @next_ticket += 1
 }

@@ -1,10 +1,9 @@
 // Handles one connection: it reads each line, parses it, and sends the reply.
 import net
-import shared_state
 import tasks
 import server/listener
 import ./protocol
-import ./state { Shared }
+import ./state
 
 const max_line_size = 256
 
@@ -29,7 +28,7 @@ pub fn handle_connection(edit connection: listener.Connection) {
       }
     }
 
-    connection.send(shared_state.change(Shared, (state, _) => state.answer(request)))
+    connection.send(state.reply_to(request))
   }
 }
 
