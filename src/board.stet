@@ -2,7 +2,7 @@
 import ./chamber { Chamber }
 import ./delegate { Card, Delegate, Millis, Side }
 
-pub type Light = off | waiting | speaking
+pub type Light = off | waiting | speaking | paused | offering | interjecting
 
 // A running clock is given by the time at which it would have read zero.
 pub type Stopwatch = stopped(used: Millis) | running(zero_at: Int)
@@ -12,7 +12,9 @@ pub data Row {
   side: Side,
   desk: Int?,
   light: Light,
-  place: Size?,  // In their side's queue, from 1.
+  to: Card?,       // The speaker that an offer or an interjection is for.
+  until: Millis?,  // When an interjection will be cut off.
+  place: Size?,    // In their side's queue, from 1.
   turns: Size,
   stopwatch: Stopwatch,
   allowance: Millis,
@@ -39,14 +41,17 @@ fn places(chamber: Chamber) -> List<Size?> {
 
 fn row(chamber: Chamber, index: Size, place: Size?) -> Row {
   delegate = chamber.delegates[index]
+  is_running = chamber.is_clock_running(index)
   Row {
     card: delegate.card,
     side: delegate.side,
     desk: delegate.desk,
-    light: light(delegate),
+    light: light(delegate, is_running),
+    to: delegate.addressee().map(speaker => chamber.delegates[speaker].card),
+    until: if delegate.role is :interjecting(_, until) { until } else { none },
     place,
     turns: delegate.turns,
-    stopwatch: if chamber.is_clock_running(index) {
+    stopwatch: if is_running {
       :running(chamber.now - delegate.used)
     } else {
       :stopped(delegate.used)
@@ -55,10 +60,12 @@ fn row(chamber: Chamber, index: Size, place: Size?) -> Row {
   }
 }
 
-fn light(delegate: Delegate) -> Light {
+fn light(delegate: Delegate, is_clock_running: Bool) -> Light {
   match delegate.role {
     :listening => if delegate.ticket is none { :off } else { :waiting }
-    :speaking => :speaking
+    :speaking => if is_clock_running { :speaking } else { :paused }
+    :offering(_) => :offering
+    :interjecting(_, _) => :interjecting
   }
 }
 
@@ -79,6 +86,8 @@ fn Row.render(self, now: Millis) -> Text {
   var text = "card {@card} side={@side.name}"
   if @desk is some(desk) { text.add(" desk={desk}") }
   text.add(" light={@light.name}")
+  if @to is some(speaker) { text.add(" to={speaker}") }
+  if @until is some(until) { text.add(" until={until}") }
   if @place is some(place) { text.add(" place={place}") }
   text.add(" turns={@turns} used={used} left={@allowance - used}")
   text

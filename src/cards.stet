@@ -48,4 +48,5 @@ pub fn Chamber.remove_card(edit self, desk: Int) {
   occupant = @occupant_of(desk)
   @delegates[occupant].role = :listening
   @delegates[occupant].desk = none
+  end_lapsed_interjections(edit @delegates)
 }

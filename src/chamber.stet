@@ -1,8 +1,8 @@
 // The chamber and its rules. Nothing here waits or reads a clock, and other modules can only change
 // a Chamber through its methods. A method that refuses a command changes nothing.
-part cards, queue, floor, clocks
+part cards, queue, floor, clocks, interjections
 
-import ./delegate { Card, Delegate, Millis, Side, following }
+import ./delegate { Card, Delegate, Millis, Role, Side, following }
 
 pub const max_cards = 1000
 
@@ -18,6 +18,7 @@ pub data Setup {
   desks: DeskCount,              // Desks are numbered from 1.
   microphones: MicrophoneCount,  // How many may be open at once, counting the chair's.
   allowance: Grant,
+  interjection: Grant,  // The longest that one may last.
 }
 
 // Why a command was refused. The client is sent the case's name.
@@ -36,6 +37,11 @@ pub type Refusal =
   | nobody_waiting
   | no_channel
   | no_time_left
+  | already_offering
+  | already_interrupted
+  | no_speaker
+  | no_offer
+  | which_desk
 
 pub type Chamber {
   pub readonly setup: Setup,
@@ -67,6 +73,16 @@ pub type Chamber {
     if delegate.role is :speaking or delegate.ticket is not none {
       delegate.used < delegate.allowance
     }
+  }
+
+  // **Interjections.** None outlasts its speech, or its time limit.
+  claim every delegate in @delegates {
+    if delegate.addressee() is some(to) {
+      to < @delegates.size and @delegates[to].role is :speaking
+    }
+  }
+  claim every delegate in @delegates {
+    if delegate.role is :interjecting(_, until) { @now < until <= @now + @setup.interjection }
   }
 
   // No microphone is left open at an empty desk, and a speaker isn't also in the queue.

@@ -1,7 +1,14 @@
 // The passing of time.
 part of chamber
 
-pub fn Chamber.is_clock_running(self, index: Size) -> Bool { @delegates[index].role is :speaking }
+pub fn Chamber.is_clock_running(self, index: Size) -> Bool {
+  @delegates[index].role is :speaking
+    and not @delegates.any(other => other.role is :interjecting(to, _) and to == index)
+}
+
+spec fn is_interrupted(delegates: [Delegate], speaker: Int) -> Bool {
+  any other in delegates { other.role is :interjecting(to, _) and to == speaker }
+}
 
 // Moves on to `time`, or to the first moment before it at which someone's time runs out. Stopping
 // there lets the caller record when each microphone closed, however long nobody has asked.
@@ -9,12 +16,18 @@ pub fn Chamber.step_toward(edit self, time: Millis) {
   require @now < time
   claim old @now < @now <= time
 
-  // **Clocks.** A speaker is charged for exactly the time that passed, and nobody else for any.
+  // **Clocks.** A speaker is charged for exactly the time that passed, unless someone was
+  // interjecting on them. Nobody else is charged for any.
   claim @delegates.size == old @delegates.size
   claim every i, was in old @delegates {
     @delegates[i] == Delegate {
       ..was,
-      used: was.used + if was.role is :speaking { @now - old @now } else { 0 },
+      used: was.used
+        + if was.role is :speaking and not is_interrupted(old @delegates, i) {
+          @now - old @now
+        } else {
+          0
+        },
       role: @delegates[i].role,
     }
   }
@@ -25,16 +38,32 @@ pub fn Chamber.step_toward(edit self, time: Millis) {
       == (was.role is :speaking and @delegates[i].used < was.allowance)
   }
 
+  // An interjection goes on until its time is up.
+  claim every i, was in old @delegates {
+    if was.role is :interjecting(_, until) and @now < until { @delegates[i].role == was.role }
+  }
+
   elapsed = @time_until_change(time - @now)
   @delegates = List.filled_by(@delegates.size, index => @delegate_after(index, elapsed))
   @now += elapsed
+  end_lapsed_interjections(edit @delegates)
 }
 
 // Returns how long it is until someone's time runs out, or `limit` if that's sooner.
 fn Chamber.time_until_change(self, limit: Millis) -> Millis {
+  claim result <= limit and (result > 0 or limit == 0)
+  claim every i, delegate in @delegates {
+    if @is_clock_running(i) { delegate.used + result <= delegate.allowance }
+  }
+
+  claim every delegate in @delegates {
+    if delegate.role is :interjecting(_, until) { @now + result <= until }
+  }
+
   var soonest = limit
   for index, delegate in @delegates {
     if @is_clock_running(index) { soonest = min(soonest, delegate.allowance - delegate.used) }
+    if delegate.role is :interjecting(_, until) { soonest = min(soonest, until - @now) }
   }
 
   soonest
@@ -45,6 +74,10 @@ fn Chamber.delegate_after(self, index: Size, elapsed: Millis) -> Delegate {
   if @is_clock_running(index) {
     delegate.used += elapsed
     if delegate.used == delegate.allowance { delegate.role = :listening }
+  }
+
+  if delegate.role is :interjecting(_, until) and until == @now + elapsed {
+    delegate.role = :listening
   }
 
   delegate

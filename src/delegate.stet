@@ -23,7 +23,8 @@ pub table following(side: Side) -> Side {
 }
 
 // What a delegate is doing now. Their place in the queue is separate from this.
-pub type Role = listening | speaking
+// `to` is the index of the speaker whom they want to interrupt, or are interrupting.
+pub type Role = listening | speaking | offering(to: Size) | interjecting(to: Size, until: Millis)
 
 pub data Delegate {
   card: Card,
@@ -41,4 +42,12 @@ pub data Delegate {
 // microphone to speak into.
 pub fn Delegate.is_ready(self) -> Bool { @ticket is not none and @desk is not none }
 
-pub fn Delegate.has_open_microphone(self) -> Bool { @role is :speaking }
+pub fn Delegate.has_open_microphone(self) -> Bool { @role is :speaking | :interjecting(_, _) }
+
+// Returns the speaker that they're interjecting on, or have offered to.
+pub fn Delegate.addressee(self) -> Size? {
+  match @role {
+    :listening | :speaking => none
+    :offering(to) | :interjecting(to, _) => to
+  }
+}

@@ -37,11 +37,12 @@ pub fn Chamber.call_next(edit self) -> Card {
   speaker.card
 }
 
-// The delegate, or the chair, closes a desk's microphone.
+// The delegate, or the chair, ends a desk's speech, interjection or offer.
 pub fn Chamber.stop(edit self, desk: Int) {
   occupant = @occupant_of(desk)
   if @delegates[occupant].role is :listening { fail Refusal.not_speaking }
   @delegates[occupant].role = :listening
+  end_lapsed_interjections(edit @delegates)
 }
 
 fn Chamber.check_free_channel(self) {

@@ -1,4 +1,4 @@
-// chamber --listen HOST:PORT [--desks N] [--microphones N] [--allowance 3m]
+// chamber --listen HOST:PORT [--desks N] [--microphones N] [--allowance 3m] [--interjection 15s]
 //
 // Plays a debating chamber's chain of microphone units. README.md describes the protocol.
 
@@ -17,6 +17,7 @@ data Options is cli.Cli {
   desks: DeskCount = 40,             // how many desks the hall has
   microphones: MicrophoneCount = 4,  // how many may be open at once, counting the chair's
   allowance: TimeLimit = 3m,         // each delegate's speaking time for the debate
+  interjection: TimeLimit = 15s,     // the longest that an interjection may last
 }
 
 // The exit code is 2 for a bad option, and 1 for any other failure.
@@ -27,6 +28,7 @@ fn main() {
     desks: options.desks,
     microphones: options.microphones,
     allowance: options.allowance.ms(),
+    interjection: options.interjection.ms(),
   }
 
   with Shared = state.new(setup) {

@@ -9,6 +9,9 @@ pub type Command =
   | remove(desk: Int)
   | speak(desk: Int)
   | withdraw(desk: Int)
+  | interject(desk: Int, speaker_desk: Int?)
+  | accept(desk: Int, offerer_desk: Int?)
+  | decline(desk: Int, offerer_desk: Int?)
   | stop(desk: Int)
   | chair(is_on: Bool)
   | next
@@ -30,6 +33,9 @@ pub fn parse(line: [u8]) -> Request {
     "remove" => parse_desk(arguments, desk => :remove(desk))
     "speak" => parse_desk(arguments, desk => :speak(desk))
     "withdraw" => parse_desk(arguments, desk => :withdraw(desk))
+    "interject" => parse_desks(arguments, (desk, other) => :interject(desk, other))
+    "accept" => parse_desks(arguments, (desk, other) => :accept(desk, other))
+    "decline" => parse_desks(arguments, (desk, other) => :decline(desk, other))
     "stop" => parse_desk(arguments, desk => :stop(desk))
     "chair" => parse_chair(arguments)
     "next" => without_arguments(arguments, :command(:next))
@@ -72,6 +78,14 @@ fn parse_extend(arguments: [Str]) -> Request? {
 fn parse_desk(arguments: [Str], make_command: fn(Int) -> Command) -> Request? {
   [desk] = arguments else return none
   :command(make_command(try parse_number(desk)))
+}
+
+fn parse_desks(arguments: [Str], make_command: fn(Int, Int?) -> Command) -> Request? {
+  match arguments {
+    [desk] => :command(make_command(try parse_number(desk), none))
+    [desk, other] => :command(make_command(try parse_number(desk), try parse_number(other)))
+    else => none
+  }
 }
 
 fn parse_number(word: Str) -> Size? { Size.of(try word.parse_digits(10)) }

@@ -14,6 +14,9 @@ test "a command's arguments are checked" {
     "extend ana 0",
     "extend ana 86401",
     "extend ana 72057594037927936",
+    "interject",
+    "accept 1 bo",
+    "decline 1 2 3",
     "remove",
     "remove -1",
     "remove 99999999999999999999",

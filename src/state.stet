@@ -49,6 +49,9 @@ fn run(edit chamber: Chamber, command: Command) -> Text {
     :remove(desk) => chamber.remove_card(desk)
     :speak(desk) => chamber.request_to_speak(desk)
     :withdraw(desk) => chamber.withdraw_request(desk)
+    :interject(desk, speaker_desk) => chamber.offer_interjection(desk, speaker_desk)
+    :accept(desk, offerer_desk) => chamber.accept_interjection(desk, offerer_desk)
+    :decline(desk, offerer_desk) => chamber.decline_interjection(desk, offerer_desk)
     :stop(desk) => chamber.stop(desk)
     :chair(is_on) => chamber.switch_chair(is_on)
     :next => return "ok {chamber.call_next()}\n"

@@ -1,7 +1,7 @@
 // Each test plays part of a debate, in the protocol's own words.
 import ./protocol
 
-const small_hall = Setup { desks: 9, microphones: 3, allowance: 60_000 }
+const small_hall = Setup { desks: 9, microphones: 3, allowance: 60_000, interjection: 15_000 }
 
 // Returns the reply to a line, without its last newline.
 fn State.say(edit self, line: Str) -> Text {
@@ -222,4 +222,90 @@ test "a delegate with no time left can queue once the chair gives them more" {
   state.play("extend ana 5")
   state.wait(5s)
   expect state.show("ana", "light used left") == "speaking 74000 1000"
+}
+
+// ## Interjections
+
+// Ana has been speaking for ten seconds, and Di has offered an interjection all that time.
+fn with_offer(setup: Setup = small_hall) -> State {
+  var state = seated(setup)
+  state.play("speak 1; next; interject 4")
+  state.wait(10s)
+  state
+}
+
+test "an accepted interjection pauses the speaker's clock, and an offer doesn't" {
+  var state = with_offer()
+  expect state.show("di", "light to") == "offering ana"
+  state.play("accept 1")
+  state.wait(5s)
+  expect state.show("ana", "light used") == "paused 10000"
+  expect state.show("di", "light to until") == "interjecting ana 25000"
+
+  state.play(each("stop 4", "remove 4"))
+  state.wait(2s)
+  expect state.show("ana", "light used") == "speaking 12000"
+  expect state.show("di", "light turns used") == "off 0 0"
+}
+
+test "the speaker's clock starts again at the moment that an interjection is cut off" {
+  var state = with_offer()
+  state.play("accept 1 4")
+  state.wait(40s)
+  expect state.show("ana", "light used") == "speaking 35000"
+  expect state.show("di", "light") == "off"
+}
+
+test "interjecting doesn't cost a place in the queue" {
+  var state = with_offer()
+  state.play("speak 4; speak 5; accept 1; stop 4")
+  expect state.show("di", "light place") == "waiting 1"
+}
+
+test "an offer that's declined or taken back can't be accepted" {
+  var state = with_offer()
+  expect state.say("interject 4") == "error already_offering"
+  state.play(each("decline 1", "decline 1 4", "stop 4", "remove 4"))
+  expect state.say("accept 1") == "error no_offer"
+}
+
+test "offers and interjections end with their speech" {
+  var state = with_offer()
+  state.play("accept 1; interject 5; {each("stop 1", "remove 1")}")
+  expect state.show("di", "light") == "off"
+  expect state.show("ed", "light") == "off"
+  expect state.say("interject 5") == "error no_speaker"
+}
+
+test "an offer lapses when the speaker's time runs out" {
+  var state = with_offer()
+  state.wait(50s)
+  expect state.show("di", "light") == "off"
+  expect state.say("accept 1") == "error not_speaking"
+}
+
+test "an interjection needs a channel, and the offer stands until there is one" {
+  var state = with_offer()
+  state.play("speak 6; next")
+  expect state.say("accept 1") == "error no_channel"
+  state.play("stop 6; accept 1; speak 2")
+  expect state.say("next") == "error no_channel"
+}
+
+test "with several speakers or offers, a desk has to be named" {
+  var state = with_offer(Setup { ..small_hall, microphones: 9 })
+  state.play("speak 6; next")
+  expect state.say("interject 5") == "error which_desk"
+  expect state.say("interject 5 2") == "error no_speaker"
+  expect state.say("interject 6 1") == "error already_speaking"
+
+  state.play("interject 5 1")
+  expect state.say("accept 1") == "error which_desk"
+  expect state.say("accept 6 5") == "error no_offer"
+  state.play("accept 1 5")
+  expect state.say("accept 1 4") == "error already_interrupted"
+
+  state.wait(5s)
+  expect state.show("ana", "light used") == "paused 10000"
+  expect state.show("flo", "light used") == "speaking 5000"
 }

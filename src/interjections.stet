@@ -1,0 +1,81 @@
+// Interjections. A delegate offers one to a speaker, who accepts or declines it. It isn't a turn,
+// and costs neither of them any of their allowance.
+part of chamber
+
+// The speaker's desk can be left out if there's only one speaker.
+pub fn Chamber.offer_interjection(edit self, desk: Int, speaker_desk: Int?) {
+  occupant = @occupant_of(desk)
+  match @delegates[occupant].role {
+    :listening => {}
+    :offering(_) => fail Refusal.already_offering
+    :speaking | :interjecting(_, _) => fail Refusal.already_speaking
+  }
+
+  speaker = @choose(:speaking, speaker_desk) else fail Refusal.no_speaker
+  @delegates[occupant].role = :offering(speaker)
+}
+
+// The offerer's desk can be left out if the speaker has only one offer.
+pub fn Chamber.accept_interjection(edit self, desk: Int, offerer_desk: Int?) {
+  // Someone who made an offer to this desk's speaker gets the full time.
+  claim if succeeds {
+    any i in 0..@delegates.size {
+      old @delegates[i].role is :offering(speaker)
+        and @delegates[speaker].desk == desk
+        and @delegates[i].role is :interjecting(to, until)
+        and to == speaker
+        and until == @now + @setup.interjection
+    }
+  }
+
+  speaker = @speaker_at(desk)
+  offerer = @choose(:offering(speaker), offerer_desk) else fail Refusal.no_offer
+  if not @is_clock_running(speaker) { fail Refusal.already_interrupted }
+  @check_free_channel()
+  @delegates[offerer].role = :interjecting(speaker, @now + @setup.interjection)
+}
+
+pub fn Chamber.decline_interjection(edit self, desk: Int, offerer_desk: Int?) {
+  speaker = @speaker_at(desk)
+  offerer = @choose(:offering(speaker), offerer_desk) else fail Refusal.no_offer
+  @delegates[offerer].role = :listening
+}
+
+fn Chamber.speaker_at(self, desk: Int) -> Size {
+  occupant = @occupant_of(desk)
+  if @delegates[occupant].role is not :speaking { fail Refusal.not_speaking }
+  occupant
+}
+
+// Returns the delegate at `desk` if they have this role, or with no desk, the only one who has it.
+fn Chamber.choose(self, role: Role, desk: Int?) -> Size? {
+  if desk is some(named) {
+    occupant = @occupant_of(named)
+    return if @delegates[occupant].role == role { occupant } else { none }
+  }
+
+  if @delegates.count(delegate => delegate.role == role) > 1 { fail Refusal.which_desk }
+  @delegates.find_where(delegate => delegate.role == role)
+}
+
+// Ends the offers and interjections whose speakers no longer have the floor.
+fn end_lapsed_interjections(edit delegates: List<Delegate>) {
+  proved require every delegate in delegates {
+    if delegate.addressee() is some(to) { to < delegates.size }
+  }
+
+  claim delegates.size == old delegates.size
+  claim every i, was in old delegates {
+    if was.addressee() is some(to) and old delegates[to].role is not :speaking {
+      delegates[i] == Delegate { ..was, role: :listening }
+    } else {
+      delegates[i] == was
+    }
+  }
+
+  for index in 0..delegates.size {
+    if delegates[index].addressee() is some(to) and delegates[to].role is not :speaking {
+      delegates[index].role = :listening
+    }
+  }
+}
