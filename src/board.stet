@@ -30,6 +30,20 @@ pub fn lines(chamber: Chamber) -> List<Line> {
   board
 }
 
+// Returns the lines that are new or different. Lines keep their positions, and are never removed.
+pub fn changes(before: [Line], after: [Line]) -> List<Line> {
+  // **Events.** No change is left out, and none is made up.
+  claim every i, line in after { (i < before.size and before[i] == line) or result.has(line) }
+  claim every line in result { after.has(line) }
+
+  var changed = List<Line>()
+  for i, line in after {
+    if i >= before.size or before[i] != line { changed.push(line) }
+  }
+
+  changed
+}
+
 fn places(chamber: Chamber) -> List<Size?> {
   var found = List<Size?>.filled(chamber.delegates.size, none)
   for side in Side.all {

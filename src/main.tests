@@ -67,6 +67,19 @@ test "consoles that call speakers at once can't exceed the limit" with scenarios
   })
 }
 
+test "clients that act at once get events with no gap or repeat in their numbers" with scenarios {
+  with_server(() => {
+    _ = simulate(
+      only: [],
+      () => tasks.map_index(3, i => send("client-{i}", "issue d{i} opposition\n")),
+    )
+    reply = send("console", "since 0\n")
+    events = reply.lines()[1..].map(line => line.words().list())
+    expect events.map(words => words[0]) == ["1", "2", "3"]
+    expect events.map(words => words[3]).sorted() == ["d0", "d1", "d2"]
+  })
+}
+
 test "a speech ends on time, though its connection closes and the date changes" with scenarios {
   with_server(() => {
     expect send("desk", "issue ana government\ninsert 1 ana\nspeak 1\nnext\n")

@@ -17,7 +17,7 @@ pub type Command =
   | next
   | extend(card: Card, extra: Grant)
 
-pub type Request = command(Command) | status
+pub type Request = command(Command) | status | since(event: Size)
 
 // The client is sent the case's name.
 pub type ParseError = unknown_command | bad_arguments
@@ -41,6 +41,7 @@ pub fn parse(line: [u8]) -> Request {
     "next" => without_arguments(arguments, :command(:next))
     "extend" => parse_extend(arguments)
     "status" => without_arguments(arguments, :status)
+    "since" => parse_since(arguments)
     else => fail ParseError.unknown_command
   }
 
@@ -73,6 +74,11 @@ fn parse_extend(arguments: [Str]) -> Request? {
   [card, seconds] = arguments else return none
   millis = try Int(try parse_number(seconds)).checked_mul(1000)
   :command(:extend(try Card.of(card), try Grant.of(millis)))
+}
+
+fn parse_since(arguments: [Str]) -> Request? {
+  [event] = arguments else return none
+  :since(try parse_number(event))
 }
 
 fn parse_desk(arguments: [Str], make_command: fn(Int) -> Command) -> Request? {

@@ -17,6 +17,8 @@ test "a command's arguments are checked" {
     "interject",
     "accept 1 bo",
     "decline 1 2 3",
+    "since",
+    "since -1",
     "remove",
     "remove -1",
     "remove 99999999999999999999",

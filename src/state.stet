@@ -1,19 +1,38 @@
 // The state that all connections share, and the reply to each request.
-import shared_state { SharedState }
+import shared_state { SharedState, Visitor }
 import ./board
 import ./chamber { Chamber, Setup }
 import ./delegate { Millis }
+import ./journal { Journal }
 import ./protocol { Command, Request }
+
+const max_kept_events = 100_000
+const max_events_per_reply = 1000
 
 pub shared port Shared = SharedState<State>
 
-pub type State { chamber: Chamber, started: MonotonicTime }
-
-fn State.new(setup: Setup) -> State {
-  State { chamber: Chamber.new(setup), started: Clock.monotonic() }
+pub type State {
+  chamber: Chamber,
+  journal: Journal,
+  published: Frozen<List<board.Line>>,  // The board as of the latest event.
+  started: MonotonicTime,
 }
 
-pub fn new(setup: Setup) -> SharedState<State> { shared_state.new(State.new(setup)) }
+fn State.new(setup: Setup) -> State {
+  chamber = Chamber.new(setup)
+  State {
+    chamber,
+    journal: Journal.new(max_kept_events),
+    published: Frozen.of(board.lines(chamber)),
+    started: Clock.monotonic(),
+  }
+}
+
+fn State.visit_tables(edit self, edit visitor: Visitor) { @journal.visit_tables(edit visitor) }
+
+pub fn new(setup: Setup) -> SharedState<State> {
+  shared_state.new(State.new(setup), State.visit_tables)
+}
 
 // Returns the whole reply. Each of its lines ends with a newline.
 pub fn reply_to(request: Request) -> Text {
@@ -25,18 +44,37 @@ pub fn reply_to(request: Request) -> Text {
 }
 
 fn State.advance_to(edit self, time: Millis) {
-  while @chamber.now < time { @chamber.step_toward(time) }
+  while @chamber.now < time {
+    @chamber.step_toward(time)
+    @publish_changes()
+  }
 }
 
 fn State.answer(edit self, request: Request) -> Text {
   match request {
-    :command(command) => run(edit @chamber, command) catch refusal { "error {refusal.name}\n" }
+    :command(command) => {
+      reply = run(edit @chamber, command) catch refusal { "error {refusal.name}\n" }
+      @publish_changes()
+      reply
+    }
     :status => @listing(board.lines(@chamber).map(line => line.render(@chamber.now)))
+    :since(event) => {
+      @listing(@journal.since(event, max_events_per_reply)) catch gap { "error {gap.name}\n" }
+    }
   }
 }
 
+// Events come from comparing boards, so that no command can forget to report what it changed.
+fn State.publish_changes(edit self) {
+  now = @chamber.now
+  lines = board.lines(@chamber)
+  for line in board.changes(@published, lines) { @journal.add("{now} {line.render(now)}") }
+
+  @published = Frozen.of(lines)
+}
+
 fn State.listing(self, lines: [Text]) -> Text {
-  var reply = "ok lines={lines.size} time={@chamber.now}\n"
+  var reply = "ok lines={lines.size} event={@journal.latest()} time={@chamber.now}\n"
   for line in lines { reply.add("{line}\n") }
 
   reply
