@@ -108,6 +108,18 @@ pub type Chamber {
 
 pub fn Chamber.new(setup: Setup) -> Chamber { Chamber { setup } }
 
+// Begins a new debate. The cards stay in their desks, and the chair's microphone stays as it is.
+pub fn Chamber.reset(edit self) {
+  @delegates = @delegates.map(was => Delegate {
+    card: was.card,
+    side: was.side,
+    desk: was.desk,
+    allowance: @setup.allowance,
+  })
+
+  @side_in_turn = :government
+}
+
 fn Chamber.holder_of(self, card: Card) -> Size {
   @delegates.find_where(delegate => delegate.card == card) else fail Refusal.no_such_card
 }

@@ -93,6 +93,20 @@ test "a speech ends on time, though its connection closes and the date changes" 
   })
 }
 
+test "info gives the options, and a run that differs after a restart" with scenarios {
+  flags = "--listen 127.0.0.1:8090 --desks 9 --microphones 2 --allowance 1.5s --interjection 1m"
+  scenarios.run(main, settings: flags.words().list(), () => {
+    before = send("a", "info\n")
+    expect before.starts_with("ok desks=9 microphones=2 allowance=1500 interjection=60000 run=")
+    expect send("b", "info\n") == before
+
+    scenarios.kill()
+    scenarios.start([])
+    after = send("c", "info\n")
+    expect after.size == before.size and after != before
+  })
+}
+
 test "a shutdown doesn't wait for an idle client" with scenarios {
   with_server(() => {
     expect send("a", "issue ana government\n") == "ok\n"

@@ -16,8 +16,9 @@ pub type Command =
   | chair(is_on: Bool)
   | next
   | extend(card: Card, extra: Grant)
+  | reset
 
-pub type Request = command(Command) | status | since(event: Size)
+pub type Request = command(Command) | info | status | since(event: Size)
 
 // The client is sent the case's name.
 pub type ParseError = unknown_command | bad_arguments
@@ -40,6 +41,8 @@ pub fn parse(line: [u8]) -> Request {
     "chair" => parse_chair(arguments)
     "next" => without_arguments(arguments, :command(:next))
     "extend" => parse_extend(arguments)
+    "reset" => without_arguments(arguments, :command(:reset))
+    "info" => without_arguments(arguments, :info)
     "status" => without_arguments(arguments, :status)
     "since" => parse_since(arguments)
     else => fail ParseError.unknown_command

@@ -1,4 +1,5 @@
 // The state that all connections share, and the reply to each request.
+import codec
 import shared_state { SharedState, Visitor }
 import ./board
 import ./chamber { Chamber, Setup }
@@ -16,6 +17,7 @@ pub type State {
   journal: Journal,
   published: Frozen<List<board.Line>>,  // The board as of the latest event.
   started: MonotonicTime,
+  run_id: Text,  // Event numbers begin again at a restart, and this lets a console notice.
 }
 
 fn State.new(setup: Setup) -> State {
@@ -25,6 +27,7 @@ fn State.new(setup: Setup) -> State {
     journal: Journal.new(max_kept_events),
     published: Frozen.of(board.lines(chamber)),
     started: Clock.monotonic(),
+    run_id: codec.hex(Random.bytes(8)),
   }
 }
 
@@ -57,6 +60,7 @@ fn State.answer(edit self, request: Request) -> Text {
       @publish_changes()
       reply
     }
+    :info => @info()
     :status => @listing(board.lines(@chamber).map(line => line.render(@chamber.now)))
     :since(event) => {
       @listing(@journal.since(event, max_events_per_reply)) catch gap { "error {gap.name}\n" }
@@ -71,6 +75,12 @@ fn State.publish_changes(edit self) {
   for line in board.changes(@published, lines) { @journal.add("{now} {line.render(now)}") }
 
   @published = Frozen.of(lines)
+}
+
+fn State.info(self) -> Text {
+  Setup { desks, microphones, allowance, interjection } = @chamber.setup
+  limits = "microphones={microphones} allowance={allowance} interjection={interjection}"
+  "ok desks={desks} {limits} run={@run_id}\n"
 }
 
 fn State.listing(self, lines: [Text]) -> Text {
@@ -94,6 +104,7 @@ fn run(edit chamber: Chamber, command: Command) -> Text {
     :chair(is_on) => chamber.switch_chair(is_on)
     :next => return "ok {chamber.call_next()}\n"
     :extend(card, extra) => chamber.extend_allowance(card, extra)
+    :reset => chamber.reset()
   }
 
   "ok\n"

@@ -310,6 +310,18 @@ test "with several speakers or offers, a desk has to be named" {
   expect state.show("flo", "light used") == "speaking 5000"
 }
 
+// ## A new debate
+
+test "a reset clears the floor, the queue and the clocks, and leaves the cards and the chair" {
+  var state = with_offer(), fresh = seated()
+  state.play("accept 1; speak 5; extend bo 30; chair on; reset")
+  fresh.play("chair on")
+  expect state.say("status").lines()[1..] == fresh.say("status").lines()[1..]
+
+  state.play("speak 4; speak 1")
+  expect state.hear_everyone() == "ana di"
+}
+
 // ## Events
 
 test "an event is a line of the status that changed, with the time that it changed" {
