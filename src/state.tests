@@ -1,4 +1,6 @@
 // Each test plays part of a debate, in the protocol's own words.
+import random
+import ./model { Model }
 import ./protocol
 
 const small_hall = Setup { desks: 9, microphones: 3, allowance: 60_000, interjection: 15_000 }
@@ -359,4 +361,115 @@ test "a long run of events comes in pages" {
   expect first_page.ends_with("\n1000 0 chair off")
   expect state.say("since 1000")
     == "ok lines=2 event=1002 time=0\n1001 0 chair on\n1002 0 chair off"
+}
+
+// ## Random debates
+
+// Commands that keep a debate going are listed more than once.
+const verbs = """
+  issue insert insert insert insert insert insert remove speak speak speak speak speak withdraw
+  next next stop stop interject interject interject interject accept accept accept accept accept
+  decline chair extend extend
+  """
+
+fn random_command(edit rng: random.Rng) -> Text {
+  if rng.below(150) == 0 { return "reset" }
+  card = "d{rng.below(6)}"
+  desk = 1 + rng.below(model.desks + 1)
+  other_desk = if rng.below(2) == 0 { "" } else { " {1 + rng.below(model.desks)}" }
+  choices = verbs.words().list()
+  verb = choices[rng.below(choices.size)]
+  match verb {
+    "issue" => "issue {card} {model.sides[rng.below(3)]}"
+    "insert" => "insert {desk} {card}"
+    "next" => "next"
+    "chair" => if rng.below(2) == 0 { "chair on" } else { "chair off" }
+    "extend" => "extend {card} {1 + rng.below(5)}"
+    "interject" | "accept" | "decline" => "{verb} {desk}{other_desk}"
+    else => "{verb} {desk}"
+  }
+}
+
+// A console that only asks for events. It keeps each line, and the time of its event.
+type Follower { seen: Int = 0, lines: Map<Text, (Int, Text)> = Map() }
+
+fn Follower.new() -> Follower {
+  Follower { lines: Map.of_pairs([("chair", (0, "chair off")), ("next", (0, "next -"))]) }
+}
+
+fn Follower.catch_up(edit self, edit state: State) {
+  reply = state.say("since {@seen}")
+  for event in reply.lines()[1..] {
+    words = event.words().list()
+    @seen += 1
+    expect words[0] == "{@seen}"
+    subject = if words[2] == "card" { words[3] } else { words[2] }
+    @lines[subject] = (whole(words[1]), words[2..].join(" "))
+  }
+}
+
+// Runs each speaker's clock on from their last event.
+fn Follower.status(self, now: Int) -> List<Text> {
+  @lines.values().map(((time, line)) => {
+    elapsed = if line.contains("light=speaking") { now - time } else { 0 }
+    line.words()
+      .map(word => {
+        if word.strip_prefix("used=") is some(used) { return "used={whole(used) + elapsed}" }
+        if word.strip_prefix("left=") is some(left) { return "left={whole(left) - elapsed}" }
+        "{word}"
+      })
+      .join(" ")
+  })
+}
+
+fn whole(word: Str) -> Int { word.to_int() else panic("{word} isn't a number") }
+
+test "the status, a plain model and a console that follows events all agree" (seed: u64) {
+  _ = play_random_debate(seed, each(2..=5))
+}
+
+test "random debates get far enough to meet every refusal that a small hall can give" {
+  var refusals = Set<Text>()
+  for seed in 0..20 { refusals.add_all(play_random_debate(u64(seed), 4)) }
+
+  missed = chamber.Refusal.all.filter(refusal => not refusals.has("error {refusal.name}"))
+  expect missed == [:too_many_cards]
+}
+
+// Checks every step against the model, and returns the replies that were refusals.
+fn play_random_debate(seed: u64, microphones: chamber.MicrophoneCount) -> Set<Text> {
+  var refusals = Set<Text>()
+  var state = State.new(Setup {
+    desks: model.desks,
+    microphones,
+    allowance: model.allowance_seconds * 1000,
+    interjection: model.interjection_seconds * 1000,
+  })
+
+  var plain = Model(microphones), follower = Follower(), rng = random.new(seed)
+  for desk in 1..=4 {
+    for command in ["issue d{desk} {model.sides[rng.below(2)]}", "insert {desk} d{desk}"] {
+      state.play(command)
+      expect plain.obey(command)
+    }
+  }
+
+  for _ in 0..1500 {
+    if rng.below(12) == 0 {
+      seconds = 1 + rng.below(6)
+      state.wait(1s * seconds)
+      for _ in 0..seconds { plain.tick() }
+    } else {
+      command = random_command(edit rng)
+      reply = state.say(command)
+      expect (command, reply.starts_with("ok")) == (command, plain.obey(command))
+      if reply.starts_with("error") { refusals.add(reply) }
+    }
+
+    expect state.say("status").lines()[1..].join("\n") == plain.status().join("\n")
+    follower.catch_up(edit state)
+    expect follower.status(state.chamber.now) == plain.status()
+  }
+
+  refusals
 }
