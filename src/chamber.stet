@@ -56,6 +56,21 @@ pub type Chamber {
   // **The limit.** The delegates' open microphones always leave a channel for the chair's.
   claim @delegates.count(delegate => delegate.has_open_microphone()) + 1 <= @setup.microphones
 
+  claim every method { @setup == old @setup }
+
+  // Nothing but the chair's own switch silences the chair.
+  claim every method except [switch_chair] { @chair_is_on == old @chair_is_on }
+
+  // No button wins back time or a first turn, and none costs anybody time. A speech is one turn.
+  claim every method except [reset] {
+    old @delegates.size <= @delegates.size and every i, was in old @delegates {
+      (@delegates[i].used == was.used or @now > old @now)
+        and @delegates[i].turns
+          == was.turns
+            + if was.role is not :speaking and @delegates[i].role is :speaking { 1 } else { 0 }
+    }
+  }
+
   // **First-time speakers.** No method gives a repeat speaker the floor ahead of one on their side.
   claim every method {
     old @delegates.size <= @delegates.size and every i, was in old @delegates {

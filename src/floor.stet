@@ -27,6 +27,15 @@ pub fn Chamber.call_next(edit self) -> Card {
       and every i, was in old @delegates { i == next or @delegates[i] == was }
   }
 
+  // One side can't keep the floor: it isn't up again while another side has someone ready.
+  claim if succeeds
+      and (old self).next_speaker() is some(called)
+      and @next_speaker() is some(then) {
+    @delegates[then].side != @delegates[called].side or every other in @delegates {
+      other.side == @delegates[called].side or not other.is_ready()
+    }
+  }
+
   next = @next_speaker() else fail Refusal.nobody_waiting
   @check_free_channel()
   edit speaker = @delegates[next]

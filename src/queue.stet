@@ -19,14 +19,13 @@ pub fn Chamber.withdraw_request(edit self, desk: Int) {
 
 // Returns everyone in a side's queue, in order, including those whose cards are out.
 pub fn Chamber.queue_of(self, side: Side) -> List<Size> {
-  var waiting = List<(Size, Size, Size)>()
+  var waiting = List<Size>()
   for index, delegate in @delegates {
-    if delegate.side == side and delegate.ticket is some(ticket) {
-      waiting.push((delegate.turns, ticket, index))
-    }
+    if delegate.side == side and delegate.ticket is not none { waiting.push(index) }
   }
 
-  waiting.sorted().map(((_, _, index)) => index)
+  waiting.sort_with((one, other) => goes_before(@delegates[one], @delegates[other], side))
+  waiting
 }
 
 // Returns the delegate whom the chair would call now.
@@ -35,6 +34,18 @@ pub fn Chamber.next_speaker(self) -> Size? {
   claim if result is some(next) {
     next < @delegates.size and @delegates[next].is_ready() and every other in @delegates {
       if other.is_ready() { not goes_before(other, @delegates[next], @side_in_turn) }
+    }
+  }
+
+  // Nobody on their side has had fewer turns, or has had as many and asked earlier.
+  claim if result is some(next) and @delegates[next].ticket is some(ticket) {
+    every other in @delegates {
+      if other.side == @delegates[next].side
+          and other.desk is not none
+          and other.ticket is some(theirs) {
+        @delegates[next].turns < other.turns
+          or (@delegates[next].turns == other.turns and ticket <= theirs)
+      }
     }
   }
 
