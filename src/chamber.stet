@@ -8,8 +8,9 @@ pub const max_cards = 1000
 
 pub type DeskCount = Int where 1 <= it <= max_cards
 
-// The chair has one of them, so a debate needs at least two.
-pub type MicrophoneCount = Int where 2 <= it <= max_cards + 1
+// The chair has one of them, so a debate needs at least two. Catching up on the clocks takes longer
+// with each open microphone, and with 64 it still takes only a few milliseconds.
+pub type MicrophoneCount = Int where 2 <= it <= 64
 
 // Time that's given to a delegate, in milliseconds: from a second to a day.
 pub type Grant = Int where 1000 <= it <= 86_400_000

@@ -1,0 +1,111 @@
+// Runs the built server at its largest sizes, with real sockets and a real clock. Tests of behavior
+// and races are in src/.
+import exec
+import net
+import settings
+import tasks
+import unix
+import server/listener { Connection }
+
+const desks = 1000
+const microphones = 64
+const kept_events = 100_000
+
+fn check(is_true: Bool, what: Literal) {
+  if not is_true { panic(what) }
+}
+
+// The longest name that a card can have.
+fn card(desk: Int) -> Text { desk.zero_pad(32) }
+
+fn field(line: Str, key: Str) -> Int? {
+  line.words().filter_map(word => (try word.strip_prefix("{key}=")).to_int()).first()
+}
+
+// Returns the lines of the reply.
+fn ask(edit console: Connection, request: Str) -> List<Text> {
+  console.send("{request}\n")
+  var lines: List<Text> = [console.read_line(1000).utf8_lossy()]
+  for _ in 0..(field(lines[0], "lines") else 0) { lines.push(console.read_line(1000).utf8_lossy()) }
+
+  lines
+}
+
+fn order(edit console: Connection, command: Str) {
+  reply = ask(edit console, command)
+  if reply != ["ok"] { panic("{command}: {reply}") }
+}
+
+fn fill_the_hall(edit console: Connection) {
+  for desk in 1..=desks {
+    order(edit console, "issue {card(desk)} government")
+    order(edit console, "insert {desk} {card(desk)}")
+    order(edit console, "speak {desk}")
+  }
+
+  check(ask(edit console, "issue late opposition") == ["error too_many_cards"], "a card too many")
+  check(ask(edit console, "status").size == desks + 3, "the status is incomplete")
+}
+
+// Each withdrawal from the head of the queue moves everyone else up, which is an event for each.
+fn overflow_the_journal(edit console: Connection) {
+  for desk in 1..=110 {
+    order(edit console, "withdraw {desk}")
+    order(edit console, "speak {desk}")
+  }
+
+  latest = field(ask(edit console, "status")[0], "event") else panic("no event number")
+  var seen = latest - kept_events
+  check(ask(edit console, "since {seen - 1}") == ["error events_dropped"], "an event too many")
+  while seen < latest {
+    page = ask(edit console, "since {seen}")
+    check(page.size == 1001, "a page isn't full")
+    for event in page[1..] {
+      seen += 1
+      check(event.starts_with("{seen} "), "the events have a gap")
+    }
+  }
+}
+
+fn call_from_many_consoles(edit console: Connection, port: net.Port) {
+  for desk in 1..=desks { order(edit console, "extend {card(desk)} 600") }
+
+  replies = tasks.map_index(200, _ => {
+    socket = net.connect("127.0.0.1", port)
+    var other = listener.wrap_outgoing(socket.id(), 30s)
+    copy ask(edit other, "next")[0]
+  })
+
+  check(replies.count(reply => reply.starts_with("ok ")) == microphones - 1, "the wrong limit")
+  order(edit console, "chair on")
+}
+
+fn run_out_of_time(edit console: Connection) {
+  order(edit console, "reset")
+  order(edit console, "speak 1")
+  check(ask(edit console, "next") == ["ok {card(1)}"], "the wrong speaker")
+  _ = tasks.sleep(1.2s)
+  speaker = ask(edit console, "status")[3]
+  check(speaker.ends_with("light=off turns=1 used=1000 left=0"), "the speech didn't end on time")
+}
+
+fn main() {
+  program = Env.get("PROGRAM") else panic("PROGRAM isn't set")
+  port = settings.port("PORT") else panic("PORT isn't set")
+  flags = "--listen 127.0.0.1:{port} --desks {desks} --microphones {microphones} --allowance 1s"
+  command = exec.any_program(program, flags.words().map(flag => "{flag}"))
+  :started(server) = exec.start(command, exec.Start { output: :pipe, error: :inherit })
+    else panic("the server didn't start")
+  if Exec.stream(server, :output)?.next() is none { panic("the server didn't start") }
+
+  socket = net.connect("127.0.0.1", port)
+  var console = listener.wrap_outgoing(socket.id(), 30s)
+  fill_the_hall(edit console)
+  overflow_the_journal(edit console)
+  call_from_many_consoles(edit console, port)
+  run_out_of_time(edit console)
+
+  // On Windows, :term is a kill.
+  stopped = exec.stop(server, :term, 10s)
+  check(stopped is :exited(0) or Process.system() is :windows, "the server didn't stop cleanly")
+}
