@@ -32,9 +32,11 @@ pub fn lines(chamber: Chamber) -> List<Line> {
 
 // Returns the lines that are new or different. Lines keep their positions, and are never removed.
 pub fn changes(before: [Line], after: [Line]) -> List<Line> {
-  // **Events.** No change is left out, and none is made up.
+  // **Events.** Every line that changed is reported, and no line that didn't.
   claim every i, line in after { (i < before.size and before[i] == line) or result.has(line) }
-  claim every line in result { after.has(line) }
+  claim every line in result {
+    any i in 0..after.size { after[i] == line and (i >= before.size or before[i] != line) }
+  }
 
   var changed = List<Line>()
   for i, line in after {

@@ -55,7 +55,8 @@ pub type Chamber {
   side_in_turn: Side = :government,  // The side that's called next, if it has anyone ready.
 }
   // **The limit.** The delegates' open microphones always leave a channel for the chair's.
-  claim @delegates.count(delegate => delegate.has_open_microphone()) + 1 <= @setup.microphones
+  claim @delegates.count(delegate => delegate.role is not :listening | :offering(_)) + 1
+    <= @setup.microphones
 
   claim every method { @setup == old @setup }
 
