@@ -15,3 +15,15 @@
 5. My clock runs only while I have the floor, and stands still during an interjection that I accepted.
 6. Nobody speaks for longer than their allowance.
 7. A console that follows the events sees the same as one that polls.
+
+## Other rules
+- A speaker's clock keeps running while the chair's microphone is on.
+- A speaker who removes their card has ended that speech, and it still counts as a turn.
+- A speaker can't join the queue again until their speech has ended.
+- An interjection isn't a turn, uses none of the interjector's allowance, and keeps their place in the queue. Anyone at a desk may offer one, even on the speaker's own side or with no time left.
+- A speaker has one interjection at a time, and their own microphone stays open during it.
+- An offer stands until it's answered or taken back, or the speech ends. It still stands after `no_channel`.
+- A delegate who is called while offering or interjecting gives that up and takes the floor. The call still needs a free channel.
+- A card's side can't be changed, and a card can't be cancelled. A request can only be withdrawn at a desk.
+- `reset` drops extensions, gives the first turn to the government, and leaves the chair's microphone and the event numbers as they are.
+- A blank line gets no reply.
