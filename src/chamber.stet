@@ -60,6 +60,11 @@ pub type Chamber {
 
   claim every method { @setup == old @setup }
 
+  // A command that's refused changes nothing.
+  claim every method {
+    if fails { self == old self }
+  }
+
   // Nothing but the chair's own switch silences the chair.
   claim every method except [switch_chair] { @chair_is_on == old @chair_is_on }
 
@@ -106,17 +111,35 @@ pub type Chamber {
   claim every delegate in @delegates { delegate.role is :listening or delegate.desk is not none }
   claim every delegate in @delegates { delegate.role is not :speaking or delegate.ticket is none }
 
-  // A new request goes behind those that were made before it.
+  // **The queue.** No two requests tie, and the next ticket is later than all of theirs.
   claim every delegate in @delegates {
     if delegate.ticket is some(ticket) { ticket < @next_ticket }
   }
+  claim every i in 0..@delegates.size {
+    every j in 0..@delegates.size {
+      i == j or @delegates[i].ticket is none or @delegates[i].ticket != @delegates[j].ticket
+    }
+  }
+
+  // A request stands until it's withdrawn or called, and only the speak button makes one.
+  claim every method except [request_to_speak, withdraw_request, call_next, reset] {
+    old @delegates.size <= @delegates.size and every i, delegate in @delegates {
+      delegate.ticket == if i < old @delegates.size { old @delegates[i].ticket } else { none }
+    }
+  }
+
+  // A side keeps its turn until the chair calls someone.
+  claim every method except [call_next, reset] { @side_in_turn == old @side_in_turn }
 
   // A card belongs to one delegate.
   claim every i in 0..@delegates.size {
     every j in 0..@delegates.size { i == j or @delegates[i].card != @delegates[j].card }
   }
 
-  // A desk holds one card at most.
+  // A card is in one of the hall's desks or in none, and a desk holds one card at most.
+  claim every delegate in @delegates {
+    if delegate.desk is some(desk) { 1 <= desk <= @setup.desks }
+  }
   claim every i in 0..@delegates.size {
     every j in 0..@delegates.size {
       i == j or @delegates[i].desk is none or @delegates[i].desk != @delegates[j].desk

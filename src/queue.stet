@@ -3,6 +3,28 @@
 part of chamber
 
 pub fn Chamber.request_to_speak(edit self, desk: Int) {
+  // Anyone at a desk can ask, unless they're waiting or speaking already, or have no time left.
+  claim succeeds == any was in old @delegates {
+    was.desk == desk
+      and was.ticket is none
+      and was.role is not :speaking
+      and was.used < was.allowance
+  }
+
+  // The request goes behind all those that were made before it, and nobody else changes.
+  claim @delegates.size == old @delegates.size
+  claim every i, was in old @delegates {
+    if succeeds and was.desk == desk {
+      @delegates[i].ticket is some(ticket)
+        and @delegates[i] == Delegate { ..was, ticket }
+        and every other in old @delegates {
+          if other.ticket is some(theirs) { theirs < ticket }
+        }
+    } else {
+      @delegates[i] == was
+    }
+  }
+
   edit delegate = @delegates[@occupant_of(desk)]
   if delegate.ticket is not none { fail Refusal.already_waiting }
   if delegate.role is :speaking { fail Refusal.already_speaking }
@@ -12,6 +34,14 @@ pub fn Chamber.request_to_speak(edit self, desk: Int) {
 }
 
 pub fn Chamber.withdraw_request(edit self, desk: Int) {
+  claim succeeds == any was in old @delegates { was.desk == desk and was.ticket is not none }
+
+  // Only this desk's request is dropped.
+  claim @delegates.size == old @delegates.size
+  claim every i, was in old @delegates {
+    @delegates[i] == if was.desk == desk { Delegate { ..was, ticket: none } } else { was }
+  }
+
   edit delegate = @delegates[@occupant_of(desk)]
   if delegate.ticket is none { fail Refusal.not_waiting }
   delegate.ticket = none
