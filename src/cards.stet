@@ -2,6 +2,15 @@
 part of chamber
 
 pub fn Chamber.issue_card(edit self, card: Card, side: Side) {
+  claim succeeds
+    == (old @delegates.size < max_cards and (old @delegates).all(was => was.card != card))
+
+  // The new delegate is a first-time speaker with a whole allowance, and nobody else changes.
+  claim if succeeds {
+    @delegates
+      == old @delegates + [Delegate { card, side, turns: 0, used: 0, allowance: @setup.allowance }]
+  }
+
   if @delegates.any(delegate => delegate.card == card) { fail Refusal.card_exists }
   if @delegates.size >= max_cards { fail Refusal.too_many_cards }
   @delegates.push(Delegate { card, side, allowance: @setup.allowance })

@@ -68,6 +68,29 @@ pub type Chamber {
   // Nothing but the chair's own switch silences the chair.
   claim every method except [switch_chair] { @chair_is_on == old @chair_is_on }
 
+  // A card is never cancelled, and keeps its name and its side.
+  claim every method {
+    old @delegates.size <= @delegates.size and every i, was in old @delegates {
+      @delegates[i].card == was.card and @delegates[i].side == was.side
+    }
+  }
+  claim every method except [issue_card] { @delegates.size == old @delegates.size }
+
+  // A card stays where it is until someone moves it.
+  claim every method except [insert_card, remove_card] {
+    old @delegates.size <= @delegates.size
+      and every i, was in old @delegates { @delegates[i].desk == was.desk }
+  }
+
+  // Only the chair changes an allowance.
+  claim every method except [extend_allowance, reset] {
+    old @delegates.size <= @delegates.size
+      and every i, was in old @delegates { @delegates[i].allowance == was.allowance }
+  }
+
+  // No button moves the time, which would let it past the next claim.
+  claim every method except [step_toward] { @now == old @now }
+
   // No button wins back time or a first turn, and none costs anybody time. A speech is one turn.
   claim every method except [reset] {
     old @delegates.size <= @delegates.size and every i, was in old @delegates {
@@ -146,10 +169,23 @@ pub type Chamber {
     }
   }
 
-pub fn Chamber.new(setup: Setup) -> Chamber { Chamber { setup } }
+pub fn Chamber.new(setup: Setup) -> Chamber {
+  claim result.setup == setup and result.delegates.is_empty() and result.now == 0
+
+  Chamber { setup }
+}
 
 // Begins a new debate. The cards stay in their desks, and the chair's microphone stays as it is.
 pub fn Chamber.reset(edit self) {
+  claim @side_in_turn == :government
+  claim every delegate in @delegates {
+    delegate.role is :listening
+      and delegate.ticket is none
+      and delegate.turns == 0
+      and delegate.used == 0
+      and delegate.allowance == @setup.allowance
+  }
+
   @delegates = @delegates.map(was => Delegate {
     card: was.card,
     side: was.side,

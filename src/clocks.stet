@@ -84,5 +84,13 @@ fn Chamber.delegate_after(self, index: Size, elapsed: Millis) -> Delegate {
 }
 
 pub fn Chamber.extend_allowance(edit self, card: Card, extra: Grant) {
+  claim succeeds == (old @delegates).any(was => was.card == card)
+
+  // This card gets exactly the extra time, and nobody else gets any.
+  claim every i, was in old @delegates {
+    @delegates[i].allowance == was.allowance + if was.card == card { extra } else { 0 }
+      and @delegates[i].role == was.role
+  }
+
   @delegates[@holder_of(card)].allowance += extra
 }
