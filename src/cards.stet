@@ -50,7 +50,7 @@ pub fn Chamber.remove_card(edit self, desk: Int) {
     @delegates[i] == Delegate {
       ..was,
       desk: if succeeds and was.desk == desk { none } else { was.desk },
-      role: @delegates[i].role,
+      role: role_after_silencing(old @delegates, was, desk),
     }
   }
 

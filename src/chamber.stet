@@ -130,6 +130,41 @@ pub type Chamber {
     if delegate.role is :interjecting(_, until) { @now < until <= @now + @setup.interjection }
   }
 
+  // A speaker has one interjection at a time.
+  claim every i in 0..@delegates.size {
+    every j in 0..@delegates.size {
+      if @delegates[i].role is :interjecting(one, _)
+          and @delegates[j].role is :interjecting(other, _) {
+        i == j or one != other
+      }
+    }
+  }
+
+  // No interjection begins, or is made longer, unless a speaker accepts it.
+  claim every method except [accept_interjection] {
+    every i, delegate in @delegates {
+      if delegate.role is :interjecting(_, _) {
+        i < old @delegates.size and delegate.role == old @delegates[i].role
+      }
+    }
+  }
+
+  // **The floor.** Only the chair's call starts a speech.
+  claim every method except [call_next] {
+    every i, delegate in @delegates {
+      if delegate.role is :speaking {
+        i < old @delegates.size and old @delegates[i].role is :speaking
+      }
+    }
+  }
+
+  // A speech or an interjection ends only by these methods, each of which says whose it may end.
+  claim every method except [stop, remove_card, step_toward, call_next, reset] {
+    old @delegates.size <= @delegates.size and every i, was in old @delegates {
+      if was.role is :speaking | :interjecting(_, _) { @delegates[i].role == was.role }
+    }
+  }
+
   // No microphone is left open at an empty desk, and a speaker isn't also in the queue.
   claim every delegate in @delegates { delegate.role is :listening or delegate.desk is not none }
   claim every delegate in @delegates { delegate.role is not :speaking or delegate.ticket is none }

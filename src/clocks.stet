@@ -43,6 +43,13 @@ pub fn Chamber.step_toward(edit self, time: Millis) {
     if was.role is :interjecting(_, until) and @now < until { @delegates[i].role == was.role }
   }
 
+  // An offer stands for as long as its speech goes on.
+  claim every i, was in old @delegates {
+    if was.role is :offering(to) and @delegates[to].role is :speaking {
+      @delegates[i].role == was.role
+    }
+  }
+
   elapsed = @time_until_change(time - @now)
   @delegates = List.filled_by(@delegates.size, index => @delegate_after(index, elapsed))
   @now += elapsed

@@ -48,10 +48,23 @@ pub fn Chamber.call_next(edit self) -> Card {
 
 // The delegate, or the chair, ends a desk's speech, interjection or offer.
 pub fn Chamber.stop(edit self, desk: Int) {
+  claim succeeds == any was in old @delegates { was.desk == desk and was.role is not :listening }
+  claim every i, was in old @delegates {
+    @delegates[i] == Delegate { ..was, role: role_after_silencing(old @delegates, was, desk) }
+  }
+
   occupant = @occupant_of(desk)
   if @delegates[occupant].role is :listening { fail Refusal.not_speaking }
   @delegates[occupant].role = :listening
   end_lapsed_interjections(edit @delegates)
+}
+
+// Silencing a desk silences whoever was addressing its speaker too, and nobody else.
+spec fn role_after_silencing(delegates: [Delegate], delegate: Delegate, desk: Int) -> Role {
+  is_addressing_desk = delegate.role is :offering(to) | :interjecting(to, _)
+    and to < delegates.size
+    and delegates[to].desk == desk
+  if delegate.desk == desk or is_addressing_desk { :listening } else { delegate.role }
 }
 
 fn Chamber.check_free_channel(self) {

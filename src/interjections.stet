@@ -4,6 +4,24 @@ part of chamber
 
 // The speaker's desk can be left out if there's only one speaker.
 pub fn Chamber.offer_interjection(edit self, desk: Int, speaker_desk: Int?) {
+  // Any listener at a desk can make an offer to any speaker.
+  claim succeeds
+    == ((old @delegates).any(was => was.desk == desk and was.role is :listening)
+      and any speaker in 0..@delegates.size {
+        is_meant(old @delegates, speaker, :speaking, speaker_desk)
+      })
+
+  claim if succeeds {
+    every i, was in old @delegates {
+      if was.desk == desk {
+        @delegates[i].role is :offering(speaker)
+          and is_meant(old @delegates, speaker, :speaking, speaker_desk)
+      } else {
+        @delegates[i] == was
+      }
+    }
+  }
+
   occupant = @occupant_of(desk)
   match @delegates[occupant].role {
     :listening => {}
@@ -28,17 +46,65 @@ pub fn Chamber.accept_interjection(edit self, desk: Int, offerer_desk: Int?) {
     }
   }
 
+  // An offer can be accepted unless the speaker is interrupted already, or no channel is free.
+  claim succeeds == any i in 0..@delegates.size {
+    is_answered(old @delegates, i, desk, offerer_desk)
+      and old @delegates[i].role is :offering(speaker)
+      and not is_interrupted(old @delegates, speaker)
+      and (old @delegates).count(was => was.has_open_microphone()) + 1 < @setup.microphones
+  }
+
+  // Accepting one offer lets in nobody else.
+  claim every i, was in old @delegates {
+    is_answered(old @delegates, i, desk, offerer_desk) or @delegates[i] == was
+  }
+
   speaker = @speaker_at(desk)
   offerer = @choose(:offering(speaker), offerer_desk) else fail Refusal.no_offer
+  prove is_answered(@delegates, offerer, desk, offerer_desk)
   if not @is_clock_running(speaker) { fail Refusal.already_interrupted }
   @check_free_channel()
   @delegates[offerer].role = :interjecting(speaker, @now + @setup.interjection)
 }
 
 pub fn Chamber.decline_interjection(edit self, desk: Int, offerer_desk: Int?) {
+  // A speaker can always turn an offer down, and that's all that changes.
+  claim succeeds
+    == any i in 0..@delegates.size { is_answered(old @delegates, i, desk, offerer_desk) }
+  claim every i, was in old @delegates {
+    @delegates[i]
+      == if is_answered(old @delegates, i, desk, offerer_desk) {
+        Delegate { ..was, role: :listening }
+      } else {
+        was
+      }
+  }
+
   speaker = @speaker_at(desk)
   offerer = @choose(:offering(speaker), offerer_desk) else fail Refusal.no_offer
+  prove is_answered(@delegates, offerer, desk, offerer_desk)
   @delegates[offerer].role = :listening
+}
+
+// Whether a command means this delegate: they have the role, and they're at the desk that it names,
+// or it names none and nobody else has the role.
+spec fn is_meant(delegates: [Delegate], index: Int, role: Role, desk: Int?) -> Bool {
+  0 <= index < delegates.size
+    and delegates[index].role == role
+    and if desk is none {
+      every i, other in delegates { i == index or other.role != role }
+    } else {
+      delegates[index].desk == desk
+    }
+}
+
+// Whether an answer from the speaker at `desk` is for this delegate's offer.
+spec fn is_answered(delegates: [Delegate], index: Int, desk: Int, offerer_desk: Int?) -> Bool {
+  0 <= index < delegates.size
+    and delegates[index].role is :offering(speaker)
+    and speaker < delegates.size
+    and delegates[speaker].desk == desk
+    and is_meant(delegates, index, delegates[index].role, offerer_desk)
 }
 
 fn Chamber.speaker_at(self, desk: Int) -> Size {
@@ -49,6 +115,12 @@ fn Chamber.speaker_at(self, desk: Int) -> Size {
 
 // Returns the delegate at `desk` if they have this role, or with no desk, the only one who has it.
 fn Chamber.choose(self, role: Role, desk: Int?) -> Size? {
+  claim if succeeds and result is some(chosen) {
+    is_meant(@delegates, chosen, role, desk)
+  } else {
+    every i in 0..@delegates.size { not is_meant(@delegates, i, role, desk) }
+  }
+
   if desk is some(named) {
     occupant = @occupant_of(named)
     return if @delegates[occupant].role == role { occupant } else { none }
