@@ -1,6 +1,6 @@
 // What a console shows, as a list of lines. A line stays equal while time merely passes.
-import ./chamber { Chamber }
-import ./delegate { Card, Delegate, Millis, Side }
+import ./chamber { Chamber, is_interrupted }
+import ./delegate { Card, Delegate, Millis, Side, is_ahead }
 
 pub type Light = off | waiting | speaking | paused | offering | interjecting
 
@@ -23,11 +23,94 @@ pub data Row {
 pub type Line = chair(is_on: Bool) | next(Card?) | card(Row)
 
 pub fn lines(chamber: Chamber) -> List<Line> {
+  claim result.size == 2 + chamber.delegates.size and result[0] == :chair(chamber.chair_is_on)
+  claim result[1] is :next(announced)
+    and if chamber.next_speaker() is some(next) {
+      announced == chamber.delegates[next].card
+    } else {
+      announced is none
+    }
+
+  claim every i in 0..chamber.delegates.size {
+    result[2 + i] is :card(row) and shows(chamber, i, row)
+  }
+
+  // **The limit.** The board never shows more open microphones than there are channels.
+  claim result.count(line => shows_open_microphone(line)) <= chamber.setup.microphones
+
+  // **Places.** Whoever is announced has the best place on their side, of those who are at a desk.
+  claim every line in result {
+    if line is :card(row) and result[1] == :next(row.card) {
+      row.place is some(place) and every other in result {
+        if other is :card(rival)
+            and rival.side == row.side
+            and rival.desk is not none
+            and rival.place is some(theirs) {
+          place < theirs or rival.card == row.card
+        }
+      }
+    }
+  }
+
   next = chamber.next_speaker().map(index => chamber.delegates[index].card)
   var board: List<Line> = [:chair(chamber.chair_is_on), :next(next)]
-  for index, place in places(chamber) { board.push(:card(row(chamber, index, place))) }
+  spec heading = board
+  for index, place in places(chamber) {
+    invariant board.size == 2 + index and board[0] == heading[0] and board[1] == heading[1]
+    invariant every i in 0..index { board[2 + i] is :card(shown) and shows(chamber, i, shown) }
+    invariant board.count(line => shows_open_microphone(line))
+      <= 1 + chamber.delegates[..index].count(
+        delegate => delegate.role is not :listening | :offering(_)
+      )
+
+    board.push(:card(row(chamber, index, place)))
+  }
 
   board
+}
+
+// Whether a row tells the truth about a delegate.
+spec fn shows(chamber: Chamber, index: Int, row: Row) -> Bool {
+  if not 0 <= index < chamber.delegates.size { return false }
+  delegate = chamber.delegates[index]
+  is_paused = is_interrupted(chamber.delegates, index)
+  has_right_light = match row.light {
+    :off => delegate.role is :listening and delegate.ticket is none
+    :waiting => delegate.role is :listening and delegate.ticket is not none
+    :speaking => delegate.role is :speaking and not is_paused
+    :paused => delegate.role is :speaking and is_paused
+    :offering => delegate.role is :offering(_)
+    :interjecting => delegate.role is :interjecting(_, _)
+  }
+
+  has_right_clock = match row.stopwatch {
+    :running(zero_at) => row.light is :speaking and chamber.now - zero_at == delegate.used
+    :stopped(used) => row.light is not :speaking and used == delegate.used
+  }
+
+  has_right_addressee = match delegate.role {
+    :listening | :speaking => row.to is none and row.until is none
+    :offering(to) => row.to == chamber.delegates[to].card and row.until is none
+    :interjecting(to, until) => row.to == chamber.delegates[to].card and row.until == until
+  }
+
+  has_right_light
+    and has_right_clock
+    and has_right_addressee
+    and is_place_of(chamber.delegates, delegate, row.place)
+    and row.card == delegate.card
+    and row.side == delegate.side
+    and row.desk == delegate.desk
+    and row.turns == delegate.turns
+    and row.allowance == delegate.allowance
+}
+
+spec fn shows_open_microphone(line: Line) -> Bool {
+  match line {
+    :chair(is_on) => is_on
+    :next(_) => false
+    :card(row) => row.light is :speaking | :paused | :interjecting
+  }
 }
 
 // Returns the lines that are new or different. Lines keep their positions, and are never removed.
@@ -46,16 +129,47 @@ pub fn changes(before: [Line], after: [Line]) -> List<Line> {
   changed
 }
 
+// A place is one more than the number who are ahead. Only those who are waiting have one.
+spec fn is_place_of(delegates: [Delegate], delegate: Delegate, place: Size?) -> Bool {
+  if delegate.ticket is none { return place is none }
+  place is some(number) and number == 1 + delegates.count(other => is_ahead(other, delegate))
+}
+
 fn places(chamber: Chamber) -> List<Size?> {
+  claim result.size == chamber.delegates.size
+  claim every i, delegate in chamber.delegates {
+    is_place_of(chamber.delegates, delegate, result[i])
+  }
+
   var found = List<Size?>.filled(chamber.delegates.size, none)
-  for side in Side.all {
-    for ahead, index in chamber.queue_of(side) { found[index] = ahead + 1 }
+  for done, side in Side.all {
+    invariant every i, delegate in chamber.delegates {
+      if Int(delegate.side) < done {
+        is_place_of(chamber.delegates, delegate, found[i])
+      } else {
+        found[i] is none
+      }
+    }
+
+    queue = chamber.queue_of(side)
+    spec earlier = found
+    for ahead, index in queue {
+      invariant every i in 0..found.size { queue.has(i) or found[i] == earlier[i] }
+      invariant every k in 0..ahead { found[queue[k]] is some(place) and place == k + 1 }
+
+      found[index] = ahead + 1
+    }
   }
 
   found
 }
 
 fn row(chamber: Chamber, index: Size, place: Size?) -> Row {
+  proved require index < chamber.delegates.size
+  claim if is_place_of(chamber.delegates, chamber.delegates[index], place) {
+    shows(chamber, index, result)
+  }
+
   delegate = chamber.delegates[index]
   is_running = chamber.is_clock_running(index)
   Row {

@@ -2,7 +2,7 @@
 // a Chamber through its methods. A method that refuses a command changes nothing.
 part cards, queue, floor, clocks, interjections
 
-import ./delegate { Card, Delegate, Millis, Role, Side, following }
+import ./delegate { Card, Delegate, Millis, Role, Side, following, is_ahead }
 
 pub const max_cards = 1000
 

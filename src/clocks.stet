@@ -6,7 +6,7 @@ pub fn Chamber.is_clock_running(self, index: Size) -> Bool {
     and not @delegates.any(other => other.role is :interjecting(to, _) and to == index)
 }
 
-spec fn is_interrupted(delegates: [Delegate], speaker: Int) -> Bool {
+pub spec fn is_interrupted(delegates: [Delegate], speaker: Int) -> Bool {
   any other in delegates { other.role is :interjecting(to, _) and to == speaker }
 }
 

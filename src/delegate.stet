@@ -42,6 +42,15 @@ pub data Delegate {
 // microphone to speak into.
 pub fn Delegate.is_ready(self) -> Bool { @ticket is not none and @desk is not none }
 
+// Whether both are in one side's queue, and `one` has had fewer turns, or as many and asked
+// earlier.
+pub spec fn is_ahead(one: Delegate, other: Delegate) -> Bool {
+  one.side == other.side
+    and one.ticket is some(mine)
+    and other.ticket is some(theirs)
+    and (one.turns < other.turns or (one.turns == other.turns and mine < theirs))
+}
+
 pub fn Delegate.has_open_microphone(self) -> Bool { @role is :speaking | :interjecting(_, _) }
 
 // Returns the speaker that they're interjecting on, or have offered to.

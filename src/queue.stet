@@ -49,13 +49,63 @@ pub fn Chamber.withdraw_request(edit self, desk: Int) {
 
 // Returns everyone in a side's queue, in order, including those whose cards are out.
 pub fn Chamber.queue_of(self, side: Side) -> List<Size> {
+  claim every index, delegate in @delegates {
+    result.has(index) == (delegate.side == side and delegate.ticket is not none)
+  }
+
+  claim every position, index in result {
+    index < @delegates.size
+      and position == @delegates.count(other => is_ahead(other, @delegates[index]))
+  }
+
   var waiting = List<Size>()
   for index, delegate in @delegates {
+    invariant every found in waiting { found < index }
+    invariant waiting.all_distinct(found => found)
+    invariant every behind in @delegates {
+      if behind.side == side {
+        count_ahead(@delegates, waiting, behind)
+          == @delegates[..index].count(other => is_ahead(other, behind))
+      }
+    }
+
     if delegate.side == side and delegate.ticket is not none { waiting.push(index) }
   }
 
+  spec unsorted = waiting
   waiting.sort_with((one, other) => goes_before(@delegates[one], @delegates[other], side))
+  prove waiting.all_distinct(found => found)
+  prove every later in 0..waiting.size {
+    every earlier in 0..later {
+      is_ahead(@delegates[waiting[earlier]], @delegates[waiting[later]])
+    }
+  }
+
+  prove every position, index in waiting {
+    position == count_ahead(@delegates, unsorted, @delegates[index])
+  } by {
+    position_counts_those_ahead(@delegates, waiting, position)
+    prove count_ahead(@delegates, unsorted, @delegates[index])
+      == count_ahead(@delegates, waiting, @delegates[index])
+  }
+
   waiting
+}
+
+spec fn count_ahead(delegates: [Delegate], queue: [Size], behind: Delegate) -> Int {
+  queue.count(index => index < delegates.size and is_ahead(delegates[index], behind))
+}
+
+proof fn position_counts_those_ahead(delegates: [Delegate], queue: [Size], position: Int) {
+  require 0 <= position < queue.size, every index in queue { index < delegates.size }
+  require every later in 0..queue.size {
+    every earlier in 0..later { is_ahead(delegates[queue[earlier]], delegates[queue[later]]) }
+  }
+
+  claim position == count_ahead(delegates, queue, delegates[queue[position]])
+
+  prove count_ahead(delegates, queue[..position], delegates[queue[position]]) == position
+  prove count_ahead(delegates, queue[position..], delegates[queue[position]]) == 0
 }
 
 // Returns the delegate whom the chair would call now.
