@@ -4,7 +4,7 @@ test "a reader gets the very next events, or is told that it can't" {
   var journal = Journal.new(3)
   for number in 1..=count { journal.add("e{number}") }
 
-  expect journal.latest() == count
+  expect journal.latest == count
   if seen > count {
     expect journal.since(seen, 2) fails :no_such_event
   } else if count - seen > 3 {

@@ -84,7 +84,7 @@ fn State.info(self) -> Text {
 }
 
 fn State.listing(self, lines: [Text]) -> Text {
-  var reply = "ok lines={lines.size} event={@journal.latest()} time={@chamber.now}\n"
+  var reply = "ok lines={lines.size} event={@journal.latest} time={@chamber.now}\n"
   for line in lines { reply.add("{line}\n") }
 
   reply
