@@ -35,6 +35,8 @@ pub fn lines(chamber: Chamber) -> List<Line> {
     result[2 + i] is :card(row) and shows(chamber, i, row)
   }
 
+  claim has_layout_of(result, chamber)
+
   // **The limit.** The board never shows more open microphones than there are channels.
   claim result.count(line => shows_open_microphone(line)) <= chamber.setup.microphones
 
@@ -113,6 +115,50 @@ spec fn shows_open_microphone(line: Line) -> Bool {
   }
 }
 
+// Whether two lines are about the same thing, so that a console draws one in place of the other.
+pub spec fn has_same_subject(one: Line, other: Line) -> Bool {
+  match one {
+    :chair(_) => other is :chair(_)
+    :next(_) => other is :next(_)
+    :card(row) => other is :card(theirs) and theirs.card == row.card
+  }
+}
+
+// What a console shows if it begins with `board`, and then gets `events`. Each replaces the line
+// that has its subject, or is added at the end.
+pub spec fn followed(board: [Line], events: [Line]) -> [Line] {
+  event = events.last() else return board
+  shown = followed(board, events[..events.size - 1])
+  if shown.find_where(line => has_same_subject(line, event)) is some(at) {
+    shown.with_item_at(at, event)
+  } else {
+    shown + [event]
+  }
+}
+
+pub proof fn following_in_two_parts(board: [Line], first: [Line], rest: [Line]) {
+  claim followed(board, first + rest) == followed(followed(board, first), rest)
+}
+
+// Whether each subject has one line in `after`, at the position that it had in `before`, if any.
+pub spec fn is_continued_by(before: [Line], after: [Line]) -> Bool {
+  before.size <= after.size
+    and every i, line in before { has_same_subject(line, after[i]) }
+    and every later in 0..after.size {
+      every earlier in 0..later { not has_same_subject(after[earlier], after[later]) }
+    }
+}
+
+// Whether a board could have been this chamber's: it lists the same cards, or the first of them.
+pub spec fn has_layout_of(board: [Line], chamber: Chamber) -> Bool {
+  2 <= board.size <= 2 + chamber.delegates.size
+    and board[0] is :chair(_)
+    and board[1] is :next(_)
+    and every i in 2..board.size {
+      board[i] is :card(row) and row.card == chamber.delegates[i - 2].card
+    }
+}
+
 // Returns the lines that are new or different. Lines keep their positions, and are never removed.
 pub fn changes(before: [Line], after: [Line]) -> List<Line> {
   // **Events.** Every line that changed is reported, and no line that didn't.
@@ -121,8 +167,14 @@ pub fn changes(before: [Line], after: [Line]) -> List<Line> {
     any i in 0..after.size { after[i] == line and (i >= before.size or before[i] != line) }
   }
 
+  claim if is_continued_by(before, after) { followed(before, result) == after }
+
   var changed = List<Line>()
   for i, line in after {
+    invariant if is_continued_by(before, after) {
+      followed(before, changed) == after[..i] + before[min(i, before.size)..]
+    }
+
     if i >= before.size or before[i] != line { changed.push(line) }
   }
 

@@ -4,7 +4,7 @@ import shared_state { SharedState, Visitor }
 import ./board
 import ./chamber { Chamber, Setup }
 import ./delegate { Millis }
-import ./journal { Journal }
+import ./feed { Feed }
 import ./protocol { Command, Request }
 
 const max_kept_events = 100_000
@@ -14,24 +14,44 @@ pub shared port Shared = SharedState<State>
 
 pub type State {
   chamber: Chamber,
-  journal: Journal,
-  published: Frozen<List<board.Line>>,  // The board as of the latest event.
+  feed: Feed,
   started: MonotonicTime,
   run_id: Text,  // Event numbers begin again at a restart, and this lets a console notice.
+}
+  // **Events.** Every change has been published, whatever made it.
+  claim @feed.published == board.lines(@chamber)
+  claim board.has_layout_of(@feed.published, @chamber)
+
+  // Events are only ever added, so any two states of one run meet the next lemma's requirement.
+  claim every method { feed.is_continued_in(old @feed, @feed) }
+
+// **Events.** A console that takes a status, and then the events that follow its number, shows what
+// a later status would.
+pub proof fn following_matches_polling(earlier: State, later: State) {
+  require feed.is_continued_in(earlier.feed, later.feed)
+  claim board.followed(
+    board.lines(earlier.chamber),
+    later.feed.lines[earlier.feed.journal.latest..],
+  ) == board.lines(later.chamber)
+
+  board.following_in_two_parts(
+    earlier.feed.opening,
+    earlier.feed.lines,
+    later.feed.lines[earlier.feed.journal.latest..],
+  )
 }
 
 fn State.new(setup: Setup) -> State {
   chamber = Chamber.new(setup)
   State {
     chamber,
-    journal: Journal.new(max_kept_events),
-    published: Frozen.of(board.lines(chamber)),
+    feed: Feed.new(chamber, max_kept_events),
     started: Clock.monotonic(),
     run_id: codec.hex(Random.bytes(8)),
   }
 }
 
-fn State.visit_tables(edit self, edit visitor: Visitor) { @journal.visit_tables(edit visitor) }
+fn State.visit_tables(edit self, edit visitor: Visitor) { @feed.visit_tables(edit visitor) }
 
 pub fn new(setup: Setup) -> SharedState<State> {
   shared_state.new(State.new(setup), State.visit_tables)
@@ -49,7 +69,7 @@ pub fn reply_to(request: Request) -> Text {
 fn State.advance_to(edit self, time: Millis) {
   while @chamber.now < time {
     @chamber.step_toward(time)
-    @publish_changes()
+    @feed.publish(@chamber)
   }
 }
 
@@ -57,24 +77,15 @@ fn State.answer(edit self, request: Request) -> Text {
   match request {
     :command(command) => {
       reply = run(edit @chamber, command) catch refusal { "error {refusal.name}\n" }
-      @publish_changes()
+      @feed.publish(@chamber)
       reply
     }
     :info => @info()
     :status => @listing(board.lines(@chamber).map(line => line.render(@chamber.now)))
     :since(event) => {
-      @listing(@journal.since(event, max_events_per_reply)) catch gap { "error {gap.name}\n" }
+      @listing(@feed.journal.since(event, max_events_per_reply)) catch gap { "error {gap.name}\n" }
     }
   }
-}
-
-// Events come from comparing boards, so that no command can forget to report what it changed.
-fn State.publish_changes(edit self) {
-  now = @chamber.now
-  lines = board.lines(@chamber)
-  for line in board.changes(@published, lines) { @journal.add("{now} {line.render(now)}") }
-
-  @published = Frozen.of(lines)
 }
 
 fn State.info(self) -> Text {
@@ -84,13 +95,16 @@ fn State.info(self) -> Text {
 }
 
 fn State.listing(self, lines: [Text]) -> Text {
-  var reply = "ok lines={lines.size} event={@journal.latest} time={@chamber.now}\n"
+  var reply = "ok lines={lines.size} event={@feed.journal.latest} time={@chamber.now}\n"
   for line in lines { reply.add("{line}\n") }
 
   reply
 }
 
 fn run(edit chamber: Chamber, command: Command) -> Text {
+  claim old chamber.delegates.size <= chamber.delegates.size
+    and every i, was in old chamber.delegates { chamber.delegates[i].card == was.card }
+
   match command {
     :issue(card, side) => chamber.issue_card(card, side)
     :insert(desk, card) => chamber.insert_card(desk, card)

@@ -328,7 +328,7 @@ test "a reset clears the floor, the queue and the clocks, and leaves the cards a
 
 test "an event is a line of the status that changed, with the time that it changed" {
   var state = with_offer()
-  expect state.journal.latest == 17
+  expect state.feed.journal.latest == 17
   state.play("accept 1; chair on")
   state.wait(1h)
   expect state.say("since 17").lines() == [
@@ -344,7 +344,7 @@ test "an event is a line of the status that changed, with the time that it chang
 
 test "polls, refusals and running clocks aren't events" {
   var state = with_offer()
-  seen = state.journal.latest
+  seen = state.feed.journal.latest
   state.wait(1s)
   state.play("status; chair off")
   expect state.say("next") == "error nobody_waiting"
