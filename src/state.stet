@@ -67,6 +67,9 @@ pub fn reply_to(request: Request) -> Text {
 }
 
 fn State.advance_to(edit self, time: Millis) {
+  claim @chamber.now == max(old @chamber.now, time)
+  claim @chamber.chair_is_on == old @chamber.chair_is_on
+
   while @chamber.now < time {
     @chamber.step_toward(time)
     @feed.publish(@chamber)
@@ -74,6 +77,18 @@ fn State.advance_to(edit self, time: Millis) {
 }
 
 fn State.answer(edit self, request: Request) -> Text {
+  // **The chair's** switch is never refused, and no other request moves it.
+  claim if request is :command(:chair(is_on)) {
+    result == "ok\n"
+      and @chamber.chair_is_on == is_on
+      and @chamber.delegates == old @chamber.delegates
+  } else {
+    @chamber.chair_is_on == old @chamber.chair_is_on
+  }
+
+  // Asking changes nothing.
+  claim request is :command(_) or @chamber == old @chamber
+
   match request {
     :command(command) => {
       reply = run(edit @chamber, command) catch refusal { "error {refusal.name}\n" }
@@ -102,6 +117,15 @@ fn State.listing(self, lines: [Text]) -> Text {
 }
 
 fn run(edit chamber: Chamber, command: Command) -> Text {
+  claim if command is :chair(is_on) {
+    succeeds
+      and result == "ok\n"
+      and chamber.chair_is_on == is_on
+      and chamber.delegates == old chamber.delegates
+  } else {
+    chamber.chair_is_on == old chamber.chair_is_on
+  }
+
   claim old chamber.delegates.size <= chamber.delegates.size
     and every i, was in old chamber.delegates { chamber.delegates[i].card == was.card }
 
