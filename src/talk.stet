@@ -12,6 +12,10 @@ pub const options: listener.Options = listener.Options {
   read_timeout: 60s,
   shutdown_timeout: 4s,
   limits: tasks.Limits { cpu: :per_slice(10s), memory: 8 << 20 },
+
+  // A client that stops reading leaves its session holding the longest reply and full buffers. If
+  // the listener admitted more of those than fit, running out of memory could cut off the chair.
+  memory_per_connection: 640 << 10,
 }
 
 pub fn handle_connection(edit connection: listener.Connection) {
