@@ -36,6 +36,15 @@ pub fn Chamber.call_next(edit self) -> Card {
     }
   }
 
+  // Nor can two sides share it: each call brings every other waiting side nearer to its turn.
+  claim if succeeds and (old self).next_speaker() is some(called) {
+    calls_until(@delegates[called].side, @side_in_turn) == 2 and every other in @delegates {
+      if other.is_ready() and other.side != @delegates[called].side {
+        calls_until(other.side, @side_in_turn) < calls_until(other.side, old @side_in_turn)
+      }
+    }
+  }
+
   next = @next_speaker() else fail Refusal.nobody_waiting
   @check_free_channel()
   edit speaker = @delegates[next]
@@ -44,6 +53,15 @@ pub fn Chamber.call_next(edit self) -> Card {
   speaker.turns += 1
   @side_in_turn = following(speaker.side)
   speaker.card
+}
+
+// How many other sides may be called before `side`: government, opposition, crossbench, and round.
+spec fn calls_until(side: Side, side_in_turn: Side) -> Int {
+  match (side_in_turn, side) {
+    (:government, :opposition) | (:opposition, :crossbench) | (:crossbench, :government) => 1
+    (:government, :crossbench) | (:opposition, :government) | (:crossbench, :opposition) => 2
+    else => 0
+  }
 }
 
 // The delegate, or the chair, ends a desk's speech, interjection or offer.
