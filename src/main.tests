@@ -43,6 +43,32 @@ test "a line that's too long closes the connection" with scenarios {
   })
 }
 
+test "clients that stop partway through a line don't hold up the chair" with scenarios {
+  with_server(() => {
+    expect send("stuck", "chair of") == ""
+    expect send("chair", "chair on\n") == "ok\n"
+
+    // The half line isn't taken for a command when its connection ends.
+    expect send("gone", "chair off") == ""
+    scenarios.close("gone")
+    wait(61s)
+    expect write_bytes("stuck", "", 1s).is_closed()
+    expect send("chair", "status\n").lines()[1] == "chair on"
+  })
+}
+
+test "the chair's console may be silent for an hour, and can then come back" with scenarios {
+  with_server(() => {
+    expect send("chair", "chair off\n") == "ok\n"
+    wait(59m)
+    expect send("chair", "chair on\n") == "ok\n"
+
+    wait(61m)
+    expect write_bytes("chair", "", 1s).is_closed()
+    expect send("again", "status\n").lines()[1] == "chair on"
+  })
+}
+
 test "a card that several clients issue at once is issued once" with scenarios {
   with_server(() => {
     replies = simulate(

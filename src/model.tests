@@ -11,7 +11,7 @@ data Interjection { speaker: Text, left: Int }
 
 pub type Model {
   microphones: Int,
-  seconds: Int = 0,
+  pub readonly seconds: Int = 0,
   is_chair_on: Bool = false,
   people: Map<Text, Person> = Map(),
   seats: Map<Int, Text> = Map(),

@@ -469,6 +469,10 @@ fn play_random_debate(seed: u64, microphones: chamber.MicrophoneCount) -> Set<Te
     expect state.say("status").lines()[1..].join("\n") == plain.status().join("\n")
     follower.catch_up(edit state)
     expect follower.status(state.chamber.now) == plain.status()
+
+    // A console that joined now would follow on from this number.
+    expect state.say("status").lines()[0]
+      == "ok lines={plain.status().size} event={follower.seen} time={plain.seconds * 1000}"
   }
 
   refusals

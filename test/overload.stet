@@ -4,6 +4,7 @@ import exec
 import net
 import settings
 import tasks
+import unix
 import server/listener { Connection }
 import ./hall { ask, check, desks, field, fill_the_hall, order }
 
@@ -117,4 +118,8 @@ fn main() {
   fill_the_hall(edit chair)
   speak_through_a_flood(edit chair, port)
   speak_past_clients_that_stop_reading(edit chair, port)
+
+  // On Windows, :term is a kill.
+  stopped = exec.stop(server, :term, 10s)
+  check(stopped is :exited(0) or Process.system() is :windows, "the server didn't stop cleanly")
 }
