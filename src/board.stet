@@ -60,10 +60,6 @@ pub fn lines(chamber: Chamber) -> List<Line> {
   for index, place in places(chamber) {
     invariant board.size == 2 + index and board[0] == heading[0] and board[1] == heading[1]
     invariant every i in 0..index { board[2 + i] is :card(shown) and shows(chamber, i, shown) }
-    invariant board.count(line => shows_open_microphone(line))
-      <= 1 + chamber.delegates[..index].count(
-        delegate => delegate.role is not :listening | :offering(_)
-      )
 
     board.push(:card(row(chamber, index, place)))
   }

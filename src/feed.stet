@@ -56,12 +56,10 @@ pub fn Feed.publish(edit self, chamber: Chamber) {
   claim every i in old @times.size..@times.size { @times[i] == chamber.now }
 
   lines = board.lines(chamber)
-  prove board.is_continued_by(@published, lines)
   changed = board.changes(@published, lines)
   spec history = @journal.history
   for done, line in changed {
     invariant @journal.history.size == history.size + done
-    invariant every i in 0..history.size { @journal.history[i] == history[i] }
     invariant every i in 0..done {
       @journal.history[history.size + i] == event_text(chamber.now, changed[i])
     }

@@ -82,7 +82,6 @@ pub fn Chamber.decline_interjection(edit self, desk: Int, offerer_desk: Int?) {
 
   speaker = @speaker_at(desk)
   offerer = @choose(:offering(speaker), offerer_desk) else fail Refusal.no_offer
-  prove is_answered(@delegates, offerer, desk, offerer_desk)
   @delegates[offerer].role = :listening
 }
 

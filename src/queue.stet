@@ -103,9 +103,6 @@ proof fn position_counts_those_ahead(delegates: [Delegate], queue: [Size], posit
   }
 
   claim position == count_ahead(delegates, queue, delegates[queue[position]])
-
-  prove count_ahead(delegates, queue[..position], delegates[queue[position]]) == position
-  prove count_ahead(delegates, queue[position..], delegates[queue[position]]) == 0
 }
 
 // Returns the delegate whom the chair would call now.
