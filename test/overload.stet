@@ -40,11 +40,14 @@ fn flood(port: net.Port, requests: Str) {
   )
 }
 
+// Each of these withdrawals moves the whole queue up, which is the most events for one request.
+fn requeue_everyone() -> Text {
+  List.filled_by(desks, i => "withdraw {i + 1}\nspeak {i + 1}\n").join("")
+}
+
 fn speak_through_a_flood(edit chair: Connection, port: net.Port) {
-  // Each of these withdrawals moves the whole queue up, which is the most events for one request.
-  requeue = List.filled_by(desks, i => "withdraw {i + 1}\nspeak {i + 1}\n").join("")
   floods: List<Text> = [
-    requeue.repeat(3),
+    requeue_everyone().repeat(3),
     "status\n".repeat(9000),
     "next now\n".repeat(7000),
     "\n".repeat(64_000),
@@ -62,6 +65,19 @@ fn speak_through_a_flood(edit chair: Connection, port: net.Port) {
     () => {
       _ = tasks.map_index(12, i => flood(port, floods[i % floods.size]))
     },
+  )
+}
+
+fn connect_behind_many_flooders(port: net.Port) {
+  requests = requeue_everyone()
+  tasks.cancel_when(
+    () => {
+      _ = tasks.sleep(500ms)
+      socket = net.connect("127.0.0.1", port)
+      var newcomer = listener.wrap_outgoing(socket.id(), 30s)
+      check_chair_is_heard(edit newcomer)
+    },
+    () => { _ = tasks.map_index(80, _ => flood(port, requests)) },
   )
 }
 
@@ -118,6 +134,7 @@ fn main() {
   fill_the_hall(edit chair)
   speak_through_a_flood(edit chair, port)
   speak_past_clients_that_stop_reading(edit chair, port)
+  connect_behind_many_flooders(port)
 
   // On Windows, :term is a kill.
   stopped = exec.stop(server, :term, 10s)
