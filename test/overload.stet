@@ -6,43 +6,11 @@ import settings
 import tasks
 import unix
 import server/listener { Connection }
-import ./hall { ask, check, desks, field, fill_the_hall, order }
-
-// A reply takes a few milliseconds, but one flooder's backlog takes the server seconds.
-const patience = 2s
-
-fn check_chair_is_heard(edit chair: Connection) {
-  for position in ["off", "on"] {
-    asked = Clock.monotonic()
-    order(edit chair, "chair {position}")
-    check(Clock.monotonic() - asked < patience, "the chair was kept waiting")
-    check(ask(edit chair, "status")[1] == "chair {position}", "the chair's light is wrong")
-  }
-}
+import ./hall { ask, check, field, fill_the_hall }
+import ./load { check_chair_is_heard, flood, requeue_everyone, start_with_little_memory }
 
 fn latest_event(edit console: Connection) -> Int {
   field(ask(edit console, "status")[0], "event") else panic("no event number")
-}
-
-// Sends requests without waiting for their replies, until it's canceled.
-fn flood(port: net.Port, requests: Str) {
-  socket = net.connect("127.0.0.1", port) catch _ { panic("a flooder couldn't connect") }
-  tasks.cancel_when(
-    () => {
-      while Net.write(socket, requests) is :sent {}
-    },
-    () => {
-      var replies = listener.wrap_outgoing(socket.id(), 60s)
-      loop {
-        _ = replies.read_some(1 << 20) catch _ { return }
-      }
-    },
-  )
-}
-
-// Each of these withdrawals moves the whole queue up, which is the most events for one request.
-fn requeue_everyone() -> Text {
-  List.filled_by(desks, i => "withdraw {i + 1}\nspeak {i + 1}\n").join("")
 }
 
 fn speak_through_a_flood(edit chair: Connection, port: net.Port) {
@@ -65,19 +33,6 @@ fn speak_through_a_flood(edit chair: Connection, port: net.Port) {
     () => {
       _ = tasks.map_index(12, i => flood(port, floods[i % floods.size]))
     },
-  )
-}
-
-fn connect_behind_many_flooders(port: net.Port) {
-  requests = requeue_everyone()
-  tasks.cancel_when(
-    () => {
-      _ = tasks.sleep(500ms)
-      socket = net.connect("127.0.0.1", port)
-      var newcomer = listener.wrap_outgoing(socket.id(), 30s)
-      check_chair_is_heard(edit newcomer)
-    },
-    () => { _ = tasks.map_index(80, _ => flood(port, requests)) },
   )
 }
 
@@ -116,25 +71,13 @@ fn speak_past_clients_that_stop_reading(edit chair: Connection, port: net.Port) 
 }
 
 fn main() {
-  program = Env.get("PROGRAM") else panic("PROGRAM isn't set")
   port = settings.port("PORT") else panic("PORT isn't set")
-  flags = "--listen 127.0.0.1:{port} --desks {desks}"
-  command = exec.any_program(program, flags.words().map(flag => "{flag}"))
-  start = exec.Start {
-    output: :pipe,
-    error: :inherit,
-    settings: [exec.EnvVar { name: "STET_MEMORY", value: "128M" }],
-  }
-
-  :started(server) = exec.start(command, start) else panic("the server didn't start")
-  if Exec.stream(server, :output)?.next() is none { panic("the server didn't start") }
-
+  server = start_with_little_memory(port)
   socket = net.connect("127.0.0.1", port)
   var chair = listener.wrap_outgoing(socket.id(), 30s)
   fill_the_hall(edit chair)
   speak_through_a_flood(edit chair, port)
   speak_past_clients_that_stop_reading(edit chair, port)
-  connect_behind_many_flooders(port)
 
   // On Windows, :term is a kill.
   stopped = exec.stop(server, :term, 10s)
