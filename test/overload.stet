@@ -6,7 +6,7 @@ import settings
 import tasks
 import unix
 import server/listener { Connection }
-import ./hall { ask, check, field, fill_the_hall }
+import ./hall { ask, check, field, fill_the_hall, order }
 import ./load { check_chair_is_heard, flood, requeue_everyone, start_with_little_memory }
 
 fn latest_event(edit console: Connection) -> Int {
@@ -60,6 +60,11 @@ fn speak_past_clients_that_stop_reading(edit chair: Connection, port: net.Port) 
 
   check(stalled.size >= 50, "the server filled up too soon")
   check_chair_is_heard(edit chair)
+
+  late_socket = net.connect("127.0.0.1", port)
+  var latecomer = listener.wrap_outgoing(late_socket.id(), 30s)
+  order(edit latecomer, "chair off")
+  check(ask(edit chair, "status")[1] == "chair off", "the chair's light is wrong")
 
   stalled.clear()
   for _ in 0..100 {
