@@ -4,13 +4,14 @@ import exec
 import net
 import settings
 import tasks
-import server/listener
-import ./hall { fill_the_hall }
-import ./load { check_chair_is_heard, flood, requeue_everyone, start_with_little_memory }
+import server/listener { Connection }
+import ./hall { ask, check, fill_the_hall, order }
+import ./load { check_chair_is_heard, flood, patience, requeue_everyone, start_with_little_memory }
 
 type Habit = silent | idle | half_line | stops_reading | requeues | polls | mistypes | blank_lines
 
-const crowd_sizes = [8, 40, 95]
+const crowd_sizes = [8, 40, 95, 110, 300]
+const most_with_room_to_spare = 95
 
 // Keeps up the habit until it's canceled, or the server ends the connection.
 fn act(port: net.Port, habit: Habit) {
@@ -32,6 +33,18 @@ fn linger(port: net.Port, requests: Str) {
   _ = tasks.sleep(forever)
 }
 
+// The chair connects afresh for each switch, and a console that's connected already sees the light.
+fn check_chair_can_call_in(edit console: Connection, port: net.Port) {
+  for position in ["off", "on"] {
+    asked = Clock.monotonic()
+    socket = net.connect("127.0.0.1", port)
+    var chair = listener.wrap_outgoing(socket.id(), 30s)
+    order(edit chair, "chair {position}")
+    check(Clock.monotonic() - asked < patience, "the chair was kept waiting")
+    check(ask(edit console, "status")[1] == "chair {position}", "the chair's light is wrong")
+  }
+}
+
 fn speak_past_a_crowd(port: net.Port, habit: Habit, size: Int) {
   Log.line("a crowd of {size}: {habit.name}")
   server = start_with_little_memory(port)
@@ -43,6 +56,8 @@ fn speak_past_a_crowd(port: net.Port, habit: Habit, size: Int) {
       for _ in 0..2 {
         _ = tasks.sleep(250ms)
         check_chair_is_heard(edit chair)
+        check_chair_can_call_in(edit chair, port)
+        if size > most_with_room_to_spare { continue }
 
         late_socket = net.connect("127.0.0.1", port)
         var newcomer = listener.wrap_outgoing(late_socket.id(), 30s)

@@ -6,7 +6,7 @@ import server/listener { Connection }
 import ./hall { ask, check, desks, order }
 
 // A reply takes a few milliseconds, but one flooder's backlog takes the server seconds.
-const patience = 2s
+pub const patience = 2s
 
 pub fn check_chair_is_heard(edit chair: Connection) {
   for position in ["off", "on"] {
