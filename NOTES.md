@@ -6,7 +6,7 @@
 - **Is an allowance for one speech, or for the whole debate?** Here it's for the whole debate, since used time follows the card.
 - **What does "by side" mean?** Here government, opposition and crossbench take turns.
 - **Should only the chair's console be able to give the chair's commands?** The spec has no sign-in, so any connection may play any desk, or the chair.
-- **Should a full server keep a connection for the chair?** It can't tell the chair's console from any other, so a console that connects when the server is full gets `server_full`. One that's connected and has sent a request keeps its connection, unless it's silent for an hour.
+- **Should a full server make room for the chair's whole console?** Here a console that connects then can switch the chair's microphone, but gets `server_full` for anything else, such as `next` or `status`. A connection that has sent a request is never closed to make room. The alternative is to close an idle one, which may be a desk's, or to keep one for a console that signs in.
 
 ## Rules that must always hold
 1. The chair can always be heard.

@@ -69,6 +69,63 @@ test "the chair's console may be silent for an hour, and can then come back" wit
   })
 }
 
+// The real handlers and options, but with room for just one connection.
+fn main_with_one_slot() -> u8 {
+  setup = Setup { desks: 9, microphones: 3, allowance: 60_000, interjection: 15_000 }
+  with Shared = state.new(setup) {
+    _ = listener.serve(
+      "127.0.0.1",
+      8090,
+      listener.Options { ..talk.options, max_connections: 1 },
+      _ => {},
+      connection => talk.handle_connection(edit connection),
+      talk.send_goodbye,
+    )
+  }
+
+  0
+}
+
+// The connection named "console" has the only slot.
+fn with_full_server(scenario: fn()) {
+  scenarios.run(main_with_one_slot, () => {
+    expect send("console", "issue ana government\n") == "ok\n"
+    scenario()
+  })
+}
+
+test "a full server takes the chair's switch, and nothing after it" with scenarios {
+  with_full_server(() => {
+    line = each("chair on\n", " CHAIR On\r\n", "{"chair on".pad_end(256)}\r\n")
+    split = each(0, 7)
+    expect write_bytes("chair", line[..split], 100ms).bytes() == ""
+
+    reply = write_bytes("chair", "{line[split..]}chair off\n", 1s)
+    expect reply.bytes() == "ok\nerror server_full\n"
+    expect reply.is_closed()
+    expect send("console", "status\n").lines()[1] == "chair on"
+  })
+}
+
+test "a full server turns away everything else, and it changes nothing" with scenarios {
+  with_full_server(() => {
+    text = each(
+      "",
+      "chair on",
+      "chair up\n",
+      "status\n",
+      "issue bo opposition\nchair on\n",
+      "POST / HTTP/1.1\r\n\r\nchair on\n",
+      "{"chair on".pad_end(257)}\n",
+      "{" ".repeat(1000)}chair on\n",
+    )
+    reply = write_bytes("late", text, 1s)
+    expect reply.bytes() == "error server_full\n"
+    expect reply.is_closed()
+    expect send("console", "since 1\n").starts_with("ok lines=0 ")
+  })
+}
+
 test "a card that several clients issue at once is issued once" with scenarios {
   with_server(() => {
     replies = simulate(

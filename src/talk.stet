@@ -7,6 +7,10 @@ import ./state
 
 const max_line_size = 256
 
+// How long a client that's being turned away has to send the chair's switch. It's short, since the
+// listener turns away only some at a time, and the chair may be behind silent ones.
+const last_word_timeout = 250ms
+
 pub const options: listener.Options = listener.Options {
   idle_timeout: 1h,  // A desk may have nothing to say for a whole debate.
   read_timeout: 60s,
@@ -42,8 +46,32 @@ pub fn handle_connection(edit connection: listener.Connection) {
 // The listener calls this whenever a connection ends, unless handle_connection returned normally.
 pub fn send_goodbye(socket: net.Conn, reason: listener.EndReason) {
   match reason {
-    :full => _ = Net.write(socket, "error server_full\n")
+    :full => {
+      hear_the_chair(socket)
+      _ = Net.write(socket, "error server_full\n")
+    }
     :too_long => _ = Net.write(socket, "error line_too_long\n")
     :draining | :idle | :stopped(_) | :closed | :aborted => {}
   }
+}
+
+// A full server can't tell the chair's console from any other, but it can tell the chair's switch.
+fn hear_the_chair(socket: net.Conn) {
+  line = tasks.limit_waits(last_word_timeout, () => read_first_line(socket)) else return
+  request = protocol.parse(line) catch _ { return }
+  if request is :command(:chair(_)) { _ = Net.write(socket, state.reply_to(request)) }
+}
+
+// Returns none if no whole line arrives, or it's too long.
+fn read_first_line(socket: net.Conn) -> List<u8>? {
+  var received = List<u8>()
+  while received.size <= max_line_size + 1 {
+    if Net.read(socket, edit received, max_line_size) is not :ok(_) { return none }
+    if received.find('\n') is some(end) {
+      line = received[..end].strip_suffix("\r") else received[..end]
+      return if line.size <= max_line_size { copy line } else { none }
+    }
+  }
+
+  none
 }
