@@ -18,14 +18,21 @@ pub fn check_chair_is_heard(edit chair: Connection) {
 }
 
 // With this little memory, the server has room for about 100 connections.
-pub fn start_with_little_memory(port: net.Port) -> exec.Child {
+pub fn start_with_little_memory(port: net.Port) -> exec.Child { start_server(port, "128M", []) }
+
+pub fn start_server(
+  port: net.Port,
+  memory: Setting,
+  take limits: List<exec.ResourceLimit>,
+) -> exec.Child {
   program = Env.get("PROGRAM") else panic("PROGRAM isn't set")
   flags = "--listen 127.0.0.1:{port} --desks {desks}"
   command = exec.any_program(program, flags.words().map(flag => "{flag}"))
   start = exec.Start {
     output: :pipe,
     error: :inherit,
-    settings: [exec.EnvVar { name: "STET_MEMORY", value: "128M" }],
+    settings: [exec.EnvVar { name: "STET_MEMORY", value: memory }],
+    limits,
   }
 
   :started(server) = exec.start(command, start) else panic("the server didn't start")

@@ -7,7 +7,9 @@ import tasks
 import unix
 import server/listener { Connection }
 import ./hall { ask, check, field, fill_the_hall, order }
-import ./load { check_chair_is_heard, flood, requeue_everyone, start_with_little_memory }
+import ./load {
+  check_chair_is_heard, flood, requeue_everyone, start_server, start_with_little_memory,
+}
 
 fn latest_event(edit console: Connection) -> Int {
   field(ask(edit console, "status")[0], "event") else panic("no event number")
@@ -75,6 +77,22 @@ fn speak_past_clients_that_stop_reading(edit chair: Connection, port: net.Port) 
   panic("the server stayed full after its clients had left")
 }
 
+// A connection needs one file, so at least half of the server's files should go to connections.
+fn fill_a_server_with_few_files(port: net.Port) {
+  files = 256
+  server =
+    start_server(port, "1G", [exec.ResourceLimit { resource: :files, soft: files, hard: files }])
+  var joined = List<net.Conn>()
+  while try_to_join(port) is some(socket) { joined.push(socket) }
+
+  check(joined.size >= files / 2, "desks were turned away while there were files to spare")
+
+  socket = net.connect("127.0.0.1", port)
+  var chair = listener.wrap_outgoing(socket.id(), 30s)
+  order(edit chair, "chair on")
+  _ = exec.stop(server, :kill, 10s)
+}
+
 fn main() {
   port = settings.port("PORT") else panic("PORT isn't set")
   server = start_with_little_memory(port)
@@ -87,4 +105,6 @@ fn main() {
   // On Windows, :term is a kill.
   stopped = exec.stop(server, :term, 10s)
   check(stopped is :exited(0) or Process.system() is :windows, "the server didn't stop cleanly")
+
+  if Process.system() is not :windows { fill_a_server_with_few_files(port) }
 }
