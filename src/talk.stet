@@ -20,6 +20,7 @@ pub const options: listener.Options = listener.Options {
   // A client that stops reading leaves its session holding the longest reply and full buffers. If
   // the listener admitted more of those than fit, running out of memory could cut off the chair.
   memory_per_connection: 640 << 10,
+  files_per_connection: 0,  // A session opens nothing besides its socket.
 
   // A newcomer may be the chair, so it doesn't wait for busy clients to finish.
   queues_new_callers: false,
