@@ -11,11 +11,10 @@ pub fn Chamber.switch_chair(edit self, is_on: Bool) {
 
 // Gives the floor to the next in the queue, beside anyone who already has it.
 pub fn Chamber.call_next(edit self) -> Card {
-  // The chair is refused only if nobody is ready, or no channel is free.
+  // The chair is refused only if nobody is waiting at a desk, or no channel is free.
   claim succeeds
-    == ((old @delegates).any(delegate => delegate.is_ready())
-      and (old @delegates).count(delegate => delegate.has_open_microphone()) + 1
-        < @setup.microphones)
+    == ((old @delegates).any(delegate => is_waiting_at_desk(delegate))
+      and has_free_channel(old @delegates, @setup))
 
   // The speaker is the one that was announced, the speech counts as a turn, and nobody else
   // changes.
@@ -32,14 +31,14 @@ pub fn Chamber.call_next(edit self) -> Card {
       and (old self).next_speaker() is some(called)
       and @next_speaker() is some(then) {
     @delegates[then].side != @delegates[called].side or every other in @delegates {
-      other.side == @delegates[called].side or not other.is_ready()
+      other.side == @delegates[called].side or not is_waiting_at_desk(other)
     }
   }
 
   // Nor can two sides share it: each call brings every other waiting side nearer to its turn.
   claim if succeeds and (old self).next_speaker() is some(called) {
     calls_until(@delegates[called].side, @side_in_turn) == 2 and every other in @delegates {
-      if other.is_ready() and other.side != @delegates[called].side {
+      if is_waiting_at_desk(other) and other.side != @delegates[called].side {
         calls_until(other.side, @side_in_turn) < calls_until(other.side, old @side_in_turn)
       }
     }
@@ -53,6 +52,16 @@ pub fn Chamber.call_next(edit self) -> Card {
   speaker.turns += 1
   @side_in_turn = following(speaker.side)
   speaker.card
+}
+
+// The claims have these two terms of their own, so that a slip in the code's can't change them too.
+spec fn is_waiting_at_desk(delegate: Delegate) -> Bool {
+  delegate.ticket is not none and delegate.desk is not none
+}
+
+spec fn has_free_channel(delegates: [Delegate], setup: Setup) -> Bool {
+  delegates.count(delegate => delegate.role is not :listening | :offering(_)) + 1
+    < setup.microphones
 }
 
 // How many other sides may be called before `side`: government, opposition, crossbench, and round.

@@ -51,7 +51,7 @@ pub fn Chamber.accept_interjection(edit self, desk: Int, offerer_desk: Int?) {
     is_answered(old @delegates, i, desk, offerer_desk)
       and old @delegates[i].role is :offering(speaker)
       and not is_interrupted(old @delegates, speaker)
-      and (old @delegates).count(was => was.has_open_microphone()) + 1 < @setup.microphones
+      and has_free_channel(old @delegates, @setup)
   }
 
   // Accepting one offer lets in nobody else.
