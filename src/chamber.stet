@@ -140,6 +140,15 @@ pub type Chamber {
     }
   }
 
+  // Only the interject button makes an offer, so nobody's microphone opens without their asking.
+  claim every method except [offer_interjection] {
+    every i, delegate in @delegates {
+      if delegate.role is :offering(_) {
+        i < old @delegates.size and delegate.role == old @delegates[i].role
+      }
+    }
+  }
+
   // No interjection begins, or is made longer, unless a speaker accepts it.
   claim every method except [accept_interjection] {
     every i, delegate in @delegates {
