@@ -3,7 +3,7 @@ import codec
 import shared_state { SharedState, Visitor }
 import ./board
 import ./chamber { Chamber, Setup }
-import ./delegate { Millis }
+import ./delegate { Delegate, Millis }
 import ./feed { Feed }
 import ./protocol { Command, Request }
 
@@ -69,6 +69,19 @@ pub fn reply_to(request: Request) -> Text {
 fn State.advance_to(edit self, time: Millis) {
   claim @chamber.now == max(old @chamber.now, time)
   claim @chamber.chair_is_on == old @chamber.chair_is_on
+
+  // Catching up presses no button: everyone keeps their desk, place, turns and allowance.
+  claim @chamber.delegates.size == old @chamber.delegates.size
+  claim every i, was in old @chamber.delegates {
+    current = @chamber.delegates[i]
+    current == Delegate { ..was, used: current.used, role: current.role }
+      and was.used <= current.used <= was.used + (@chamber.now - old @chamber.now)
+  }
+
+  // **Events.** Each step is published before the next, so no change is lost or dated late.
+  claim before Chamber.step_toward(current, _) {
+    not Chamber.step_toward called or last Feed.publish(chamber: current) returned _
+  }
 
   while @chamber.now < time {
     @chamber.step_toward(time)
