@@ -30,9 +30,11 @@ pub fn order(edit console: Connection, command: Str) {
 
 pub fn fill_the_hall(edit console: Connection) {
   for desk in 1..=desks {
-    order(edit console, "issue {card(desk)} government")
-    order(edit console, "insert {desk} {card(desk)}")
-    order(edit console, "speak {desk}")
+    console.send("issue {card(desk)} government\ninsert {desk} {card(desk)}\nspeak {desk}\n")
+  }
+
+  for _ in 0..3 * desks {
+    check(console.read_line(1000) == "ok".bytes, "a desk wasn't set up")
   }
 
   check(ask(edit console, "issue late opposition") == ["error too_many_cards"], "a card too many")
