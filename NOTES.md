@@ -2,6 +2,7 @@
 
 ## Open questions
 - **Is a delegate whose card is out of its desk still "waiting"?** They keep their place, but have no microphone, so the chair's call passes over them until the card is back. A repeat speaker can therefore be called while a first-time speaker is walking to another desk. The alternative would let someone who has gone home hold up their side.
+- **Should there be a limit on a speaker's interjections?** Here there's none, and the speaker's microphone stays open while their clock is paused. So with a friend who keeps offering, a speaker can hold the floor far beyond their allowance, until the chair stops them. The alternatives are a limit for each speech, no offers from the speaker's own side, or closing the speaker's microphone meanwhile.
 - **Does the limit count the chair's microphone?** Here it does, and one channel is always kept for the chair, so nobody is cut off when the chair speaks.
 - **Is an allowance for one speech, or for the whole debate?** Here it's for the whole debate, since used time follows the card.
 - **What does "by side" mean?** Here government, opposition and crossbench take turns.
@@ -14,7 +15,7 @@
 3. A first-time speaker who is waiting at a desk goes before every repeat speaker on their side.
 4. My used time and my place in the queue follow my card to another desk.
 5. My clock runs only while I have the floor, and stands still during an interjection that I accepted.
-6. Nobody speaks for longer than their allowance.
+6. Nobody's clock runs past their allowance, and their speech ends when it's used up.
 7. A console that follows the events sees the same as one that polls.
 
 ## Other rules
