@@ -1,13 +1,7 @@
 # Notes
 
 ## Open questions
-- **Is a delegate whose card is out of its desk still "waiting"?** They keep their place, but have no microphone, so the chair's call passes over them until the card is back. A repeat speaker can therefore be called while a first-time speaker is walking to another desk. The alternative would let someone who has gone home hold up their side.
 - **Should there be a limit on a speaker's interjections?** Here there's none, and the speaker's microphone stays open while their clock is paused. So with a friend who keeps offering, a speaker can hold the floor far beyond their allowance, until the chair stops them. The alternatives are a limit for each speech, no offers from the speaker's own side, or closing the speaker's microphone meanwhile.
-- **Does the limit count the chair's microphone?** Here it does, and one channel is always kept for the chair, so nobody is cut off when the chair speaks.
-- **Is an allowance for one speech, or for the whole debate?** Here it's for the whole debate, since used time follows the card.
-- **What does "by side" mean?** Here government, opposition and crossbench take turns.
-- **Should only the chair's console be able to give the chair's commands?** The spec has no sign-in, so any connection may play any desk, or the chair.
-- **Should a full server make room for the chair's whole console?** Here a console that connects then can switch the chair's microphone, but gets `server_full` for anything else, such as `next` or `status`. A connection that has sent a request is never closed to make room. The alternative is to close an idle one, which may be a desk's, or to keep one for a console that signs in.
 
 ## Rules that must always hold
 1. The chair can always be heard.
@@ -19,6 +13,12 @@
 7. A console that follows the events sees the same as one that polls.
 
 ## Other rules
+- A delegate whose card is out keeps their place, and is passed over until it's back. So a repeat speaker can be called while a first-time speaker is walking to another desk.
+- The limit on microphones counts the chair's, and one channel is always kept for it.
+- An allowance is for the whole debate, and not for one speech.
+- Government, opposition and crossbench take turns.
+- There's no sign-in, so any connection may play any desk, or the chair.
+- A full server takes only the chair's switch from a new connection, and closes nobody's to make room once they've sent a request. One that has never sent anything may be closed. A very large burst of clients may delay the chair for as long as README.md says.
 - A speaker's clock keeps running while the chair's microphone is on.
 - A speaker who removes their card has ended that speech, and it still counts as a turn.
 - A speaker can't join the queue again until their speech has ended.

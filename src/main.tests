@@ -126,6 +126,24 @@ test "a full server turns away everything else, and it changes nothing" with sce
   })
 }
 
+test "a full server doesn't close an idle connection to make room" with scenarios {
+  with_full_server(() => {
+    wait(59m)
+    expect send("late", "status\n") == "error server_full\n"
+    expect send("console", "chair on\n") == "ok\n"
+  })
+}
+
+test "a full server may close a connection that has never sent anything" with scenarios {
+  scenarios.run(main_with_one_slot, () => {
+    expect send("silent", "") == ""
+    wait(5s)
+    expect send("late", "issue ana government\n") == "error server_full\n"
+    expect write_bytes("silent", "", 1s).is_closed()
+    expect send("later", "issue ana government\n") == "ok\n"
+  })
+}
+
 test "a card that several clients issue at once is issued once" with scenarios {
   with_server(() => {
     replies = simulate(
