@@ -294,6 +294,16 @@ test "an interjection needs a channel, and the offer stands until there is one" 
   expect state.say("next") == "error no_channel"
 }
 
+test "a paused speaker's microphone is closed, so the interjector can use their channel" {
+  var state = seated(Setup { ..small_hall, allowance: 1000, interjection: 2000 })
+  state.play("speak 1; next; interject 2; accept 1; speak 4")
+  state.wait(1900ms)
+  expect state.show("ana", "light used") == "paused 0"
+
+  // If Ana's microphone were still open, there would be no channel for Di.
+  expect state.say("next") == "ok di"
+}
+
 test "with several speakers or offers, a desk has to be named" {
   var state = with_offer(Setup { ..small_hall, microphones: 9 })
   state.play("speak 6; next")
