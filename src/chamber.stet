@@ -120,6 +120,15 @@ pub type Chamber {
     }
   }
 
+  // Nobody speaks for free: whenever a speaker's microphone is open, they use up their allowance.
+  claim every method except [reset] {
+    old @delegates.size <= @delegates.size and every i, was in old @delegates {
+      if was.role is :speaking and was.has_open_microphone() {
+        @delegates[i].used == was.used + (@now - old @now)
+      }
+    }
+  }
+
   // **Interjections.** None outlasts its speech, or its time limit.
   claim every delegate in @delegates {
     if delegate.addressee() is some(to) {
