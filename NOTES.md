@@ -1,16 +1,17 @@
 # Notes
 
 ## Open questions
-- **Should there be a limit on a speaker's interjections?** Here there's none, and the speaker's microphone stays open while their clock is paused. So with a friend who keeps offering, a speaker can hold the floor far beyond their allowance, until the chair stops them. The alternatives are a limit for each speech, no offers from the speaker's own side, or closing the speaker's microphone meanwhile.
+- **Should there be a limit on a speaker's interjections?** Here there's none yet. So with a friend who keeps offering, a speaker can hold the floor far beyond their allowance, until the chair stops them.
 
 ## Rules that must always hold
 1. The chair can always be heard.
-2. No more microphones are open than the limit allows.
+2. No more microphones are open than the limit allows, even at the moment when a speaker resumes.
 3. A first-time speaker who is waiting at a desk goes before every repeat speaker on their side.
 4. My used time and my place in the queue follow my card to another desk.
 5. My clock runs only while I have the floor, and stands still during an interjection that I accepted.
 6. Nobody's clock runs past their allowance, and their speech ends when it's used up.
 7. A console that follows the events sees the same as one that polls.
+8. Nobody speaks for longer than their allowance: over all of their own speeches in a debate, their microphone is open for no longer than that.
 
 ## Other rules
 - A delegate whose card is out keeps their place, and is passed over until it's back. So a repeat speaker can be called while a first-time speaker is walking to another desk.
@@ -23,9 +24,9 @@
 - A speaker who removes their card has ended that speech, and it still counts as a turn.
 - A speaker can't join the queue again until their speech has ended.
 - An interjection isn't a turn, uses none of the interjector's allowance, and keeps their place in the queue. Anyone at a desk may offer one, even on the speaker's own side or with no time left.
-- A speaker has one interjection at a time, and their own microphone stays open during it.
-- An offer stands until it's answered or taken back, or the speech ends. It still stands after `no_channel`.
-- A delegate who is called while offering or interjecting gives that up and takes the floor. The call still needs a free channel.
+- A speaker has one interjection at a time. While they're paused, they can still decline an offer, stop, or take their card out.
+- An offer stands until it's answered or taken back, or the speech ends. It still stands after a refused `accept`.
+- A delegate who is called while offering or interjecting gives that up and takes the floor. The call still needs a free channel, since an interjector has only borrowed the speaker's.
 - A card's side can't be changed, and a card can't be cancelled. A request can only be withdrawn at a desk.
 - `reset` drops extensions, gives the first turn to the government, and leaves the chair's microphone and the event numbers as they are.
 - A blank line gets no reply.

@@ -1,5 +1,8 @@
 // What a console shows, as a list of lines. A line stays equal while time merely passes.
-import ./chamber { Chamber, is_interrupted }
+import ./chamber {
+  Chamber, count_open_microphones, is_interrupted, is_microphone_open,
+  microphones_keep_to_the_limit,
+}
 import ./delegate { Card, Delegate, Millis, Side, is_ahead }
 
 pub type Light = off | waiting | speaking | paused | offering | interjecting
@@ -60,10 +63,14 @@ pub fn lines(chamber: Chamber) -> List<Line> {
   for index, place in places(chamber) {
     invariant board.size == 2 + index and board[0] == heading[0] and board[1] == heading[1]
     invariant every i in 0..index { board[2 + i] is :card(shown) and shows(chamber, i, shown) }
+    invariant board.count(line => shows_open_microphone(line))
+      == Int(chamber.chair_is_on)
+        + range_list(0, index).count(i => is_microphone_open(chamber.delegates, i))
 
     board.push(:card(row(chamber, index, place)))
   }
 
+  proof microphones_keep_to_the_limit(chamber)
   board
 }
 
@@ -107,7 +114,7 @@ spec fn shows_open_microphone(line: Line) -> Bool {
   match line {
     :chair(is_on) => is_on
     :next(_) => false
-    :card(row) => row.light is :speaking | :paused | :interjecting
+    :card(row) => row.light is :speaking | :interjecting
   }
 }
 

@@ -54,9 +54,8 @@ pub type Chamber {
   next_ticket: Size = 0,
   side_in_turn: Side = :government,  // The side that's called next, if it has anyone ready.
 }
-  // **The limit.** The delegates' open microphones always leave a channel for the chair's.
-  claim @delegates.count(delegate => delegate.role is not :listening | :offering(_)) + 1
-    <= @setup.microphones
+  // Each speech holds a channel, paused or not, and they always leave one for the chair.
+  claim @delegates.count(delegate => delegate.role is :speaking) + 1 <= @setup.microphones
 
   claim every method { @setup == old @setup }
 
@@ -123,7 +122,7 @@ pub type Chamber {
   // Nobody speaks for free: whenever a speaker's microphone is open, they use up their allowance.
   claim every method except [reset] {
     old @delegates.size <= @delegates.size and every i, was in old @delegates {
-      if was.role is :speaking and was.has_open_microphone() {
+      if was.role is :speaking and is_microphone_open(old @delegates, i) {
         @delegates[i].used == was.used + (@now - old @now)
       }
     }

@@ -43,6 +43,11 @@ pub fn Chamber.step_toward(edit self, time: Millis) {
     if was.role is :interjecting(_, until) and @now < until { @delegates[i].role == was.role }
   }
 
+  // No step goes past the end of one, so the speaker resumes at that very moment.
+  claim every was in old @delegates {
+    if was.role is :interjecting(_, until) { @now <= until }
+  }
+
   // An offer stands for as long as its speech goes on.
   claim every i, was in old @delegates {
     if was.role is :offering(to) and @delegates[to].role is :speaking {

@@ -22,7 +22,8 @@ pub table following(side: Side) -> Side {
   :crossbench => :government
 }
 
-// What a delegate is doing now. Their place in the queue is separate from this.
+// What a delegate is doing now. Their place in the queue is separate from this. A speaker stays
+// `speaking` while an interjection has them paused.
 // `to` is the index of the speaker whom they want to interrupt, or are interrupting.
 pub type Role = listening | speaking | offering(to: Size) | interjecting(to: Size, until: Millis)
 
@@ -50,8 +51,6 @@ pub spec fn is_ahead(one: Delegate, other: Delegate) -> Bool {
     and other.ticket is some(theirs)
     and (one.turns < other.turns or (one.turns == other.turns and mine < theirs))
 }
-
-pub fn Delegate.has_open_microphone(self) -> Bool { @role is :speaking | :interjecting(_, _) }
 
 // Returns the speaker that they're interjecting on, or have offered to.
 pub fn Delegate.addressee(self) -> Size? {

@@ -45,7 +45,8 @@ pub fn Chamber.call_next(edit self) -> Card {
   }
 
   next = @next_speaker() else fail Refusal.nobody_waiting
-  @check_free_channel()
+  speeches = @delegates.count(delegate => delegate.role is :speaking)
+  if speeches >= @setup.microphones - 1 { fail Refusal.no_channel }
   edit speaker = @delegates[next]
   speaker.role = :speaking
   speaker.ticket = none
@@ -60,8 +61,7 @@ spec fn is_waiting_at_desk(delegate: Delegate) -> Bool {
 }
 
 spec fn has_free_channel(delegates: [Delegate], setup: Setup) -> Bool {
-  delegates.count(delegate => delegate.role is not :listening | :offering(_)) + 1
-    < setup.microphones
+  delegates.count(delegate => delegate.role is :speaking) + 1 < setup.microphones
 }
 
 // How many other sides may be called before `side`: government, opposition, crossbench, and round.
@@ -94,7 +94,56 @@ spec fn role_after_silencing(delegates: [Delegate], delegate: Delegate, desk: In
   if delegate.desk == desk or is_addressing_desk { :listening } else { delegate.role }
 }
 
-fn Chamber.check_free_channel(self) {
-  in_use = @delegates.count(delegate => delegate.has_open_microphone())
-  if in_use >= @setup.microphones - 1 { fail Refusal.no_channel }
+// A speaker gives way: their microphone is closed while someone is interjecting on them.
+pub spec fn is_microphone_open(delegates: [Delegate], index: Int) -> Bool {
+  0 <= index < delegates.size and match delegates[index].role {
+    :listening | :offering(_) => false
+    :speaking => not is_interrupted(delegates, index)
+    :interjecting(_, _) => true
+  }
+}
+
+pub spec fn count_open_microphones(delegates: [Delegate]) -> Int {
+  range_list(0, delegates.size).count(i => is_microphone_open(delegates, i))
+}
+
+// **The limit.** The delegates' open microphones always leave a channel for the chair's.
+pub proof fn microphones_keep_to_the_limit(chamber: Chamber) {
+  claim count_open_microphones(chamber.delegates) + 1 <= chamber.setup.microphones
+
+  // Each open microphone is on the channel of some speech, and no two are on the same one.
+  delegates = chamber.delegates
+  open = range_list(0, delegates.size).filter(i => is_microphone_open(delegates, i))
+  speakers = range_list(0, delegates.size).filter(i => delegates[i].role is :speaking)
+  prove every i in open { is_microphone_open(delegates, i) }
+  prove open.all_distinct(i => i)
+  prove every i in open {
+    0 <= channel_holder(delegates, i) < delegates.size
+      and delegates[channel_holder(delegates, i)].role is :speaking
+  }
+
+  prove every i in 0..delegates.size {
+    if delegates[i].role is :speaking { speakers.has(i) }
+  }
+
+  prove every i in open { speakers.has(channel_holder(delegates, i)) }
+  prove every i in 0..delegates.size {
+    every j in 0..delegates.size {
+      if is_microphone_open(delegates, i)
+          and is_microphone_open(delegates, j)
+          and channel_holder(delegates, i) == channel_holder(delegates, j) {
+        i == j
+      }
+    }
+  }
+
+  prove open.all_distinct(i => channel_holder(delegates, i))
+  pigeonhole(open, i => channel_holder(delegates, i), speakers)
+  prove speakers.size == delegates.count(delegate => delegate.role is :speaking)
+  prove open.size == count_open_microphones(delegates)
+}
+
+// The speaker whose channel an open microphone is using.
+spec fn channel_holder(delegates: [Delegate], index: Int) -> Int {
+  if delegates.get(index)?.role is some(:interjecting(to, _)) { to } else { index }
 }

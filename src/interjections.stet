@@ -1,5 +1,5 @@
 // Interjections. A delegate offers one to a speaker, who accepts or declines it. It isn't a turn,
-// and costs neither of them any of their allowance.
+// and costs neither of them any of their allowance. The interjector borrows the speaker's channel.
 part of chamber
 
 // The speaker's desk can be left out if there's only one speaker.
@@ -46,12 +46,11 @@ pub fn Chamber.accept_interjection(edit self, desk: Int, offerer_desk: Int?) {
     }
   }
 
-  // An offer can be accepted unless the speaker is interrupted already, or no channel is free.
+  // An offer can be accepted unless the speaker is interrupted already.
   claim succeeds == any i in 0..@delegates.size {
     is_answered(old @delegates, i, desk, offerer_desk)
       and old @delegates[i].role is :offering(speaker)
       and not is_interrupted(old @delegates, speaker)
-      and has_free_channel(old @delegates, @setup)
   }
 
   // Accepting one offer lets in nobody else.
@@ -63,7 +62,6 @@ pub fn Chamber.accept_interjection(edit self, desk: Int, offerer_desk: Int?) {
   offerer = @choose(:offering(speaker), offerer_desk) else fail Refusal.no_offer
   prove is_answered(@delegates, offerer, desk, offerer_desk)
   if not @is_clock_running(speaker) { fail Refusal.already_interrupted }
-  @check_free_channel()
   @delegates[offerer].role = :interjecting(speaker, @now + @setup.interjection)
 }
 

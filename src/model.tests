@@ -110,7 +110,7 @@ fn Model.press(edit self, button: Str, desk: Int, other_desk: Int?) -> Bool {
     }
     "accept" => {
       offerer = @pick(offerers, other_desk) else return false
-      if @is_paused(card) or not @has_free_channel() { return false }
+      if @is_paused(card) { return false }
       @offers.swap_remove(offerer)
       @interjections[offerer] = Interjection { speaker: card, left: interjection_seconds }
     }
@@ -173,7 +173,7 @@ fn Model.silence(edit self, card: Text) {
   @interjections.retain((from, interjection) => from != card and interjection.speaker != card)
 }
 
-fn Model.has_free_channel(self) -> Bool { 1 + @floor.size + @interjections.size < @microphones }
+fn Model.has_free_channel(self) -> Bool { 1 + @floor.size < @microphones }
 
 fn Model.is_paused(self, card: Text) -> Bool {
   @interjections.any((_, interjection) => interjection.speaker == card)

@@ -286,12 +286,56 @@ test "an offer lapses when the speaker's time runs out" {
   expect state.say("accept 1") == "error not_speaking"
 }
 
-test "an interjection needs a channel, and the offer stands until there is one" {
-  var state = with_offer()
-  state.play("speak 6; next")
-  expect state.say("accept 1") == "error no_channel"
-  state.play("stop 6; accept 1; speak 2")
+// Ana has just been called. She and Bo are government, Cy is opposition and Di is crossbench.
+fn with_ana_called(setup: Setup) -> State {
+  var state = State.new(setup)
+  state.play("issue ana government; issue bo government; issue cy opposition; issue di crossbench")
+  state.play("insert 1 ana; insert 2 bo; insert 3 cy; insert 4 di; speak 1; next")
+  state
+}
+
+fn State.lights(edit self, cards: Str) -> Text {
+  cards.words().list().map(card => @show(card, "light")).join(" ")
+}
+
+test "an interjection needs no channel but the speaker's, who gets it back" {
+  var state = with_ana_called(Setup { ..small_hall, microphones: 2 })
+  state.play("chair on; interject 2; accept 1; speak 3")
+  expect state.say("status").lines().has("chair on")
+  expect state.lights("ana bo") == "paused interjecting"
   expect state.say("next") == "error no_channel"
+
+  state.play("stop 2")
+  expect state.lights("ana bo") == "speaking off"
+}
+
+test "a speech holds one channel, paused or not" {
+  var state = with_ana_called(Setup { ..small_hall, microphones: 3 })
+  state.play("interject 2; accept 1; speak 3")
+  expect state.say("next") == "ok cy"
+  state.play("interject 4 3; accept 3; speak 2")
+  expect state.say("next") == "error no_channel"
+  expect state.lights("ana bo cy di") == "paused interjecting paused interjecting"
+
+  state.wait(15s)
+  expect state.lights("ana bo cy di") == "speaking waiting speaking off"
+}
+
+test "an interjector who is called needs a channel of their own, since the speaker resumes" {
+  var state = with_ana_called(Setup { ..small_hall, microphones: 2 })
+  state.play("speak 2; interject 2; accept 1")
+  expect state.say("next") == "error no_channel"
+  expect state.lights("ana bo") == "paused interjecting"
+}
+
+test "a paused speaker can decline an offer, and can end their speech" {
+  var state = with_ana_called(Setup { ..small_hall, microphones: 2 })
+  state.play("interject 2; accept 1; interject 3; decline 1; speak 4")
+  expect state.lights("ana bo cy") == "paused interjecting off"
+
+  state.play(each("stop 1", "remove 1"))
+  expect state.lights("ana bo") == "off off"
+  expect state.say("next") == "ok di"
 }
 
 test "a paused speaker's microphone is closed, so the interjector can use their channel" {
