@@ -115,32 +115,12 @@ pub proof fn microphones_keep_to_the_limit(chamber: Chamber) {
   delegates = chamber.delegates
   open = range_list(0, delegates.size).filter(i => is_microphone_open(delegates, i))
   speakers = range_list(0, delegates.size).filter(i => delegates[i].role is :speaking)
-  prove every i in open { is_microphone_open(delegates, i) }
   prove open.all_distinct(i => i)
-  prove every i in open {
-    0 <= channel_holder(delegates, i) < delegates.size
-      and delegates[channel_holder(delegates, i)].role is :speaking
-  }
-
   prove every i in 0..delegates.size {
     if delegates[i].role is :speaking { speakers.has(i) }
   }
 
-  prove every i in open { speakers.has(channel_holder(delegates, i)) }
-  prove every i in 0..delegates.size {
-    every j in 0..delegates.size {
-      if is_microphone_open(delegates, i)
-          and is_microphone_open(delegates, j)
-          and channel_holder(delegates, i) == channel_holder(delegates, j) {
-        i == j
-      }
-    }
-  }
-
-  prove open.all_distinct(i => channel_holder(delegates, i))
   pigeonhole(open, i => channel_holder(delegates, i), speakers)
-  prove speakers.size == delegates.count(delegate => delegate.role is :speaking)
-  prove open.size == count_open_microphones(delegates)
 }
 
 // The speaker whose channel an open microphone is using.

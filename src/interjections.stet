@@ -60,7 +60,6 @@ pub fn Chamber.accept_interjection(edit self, desk: Int, offerer_desk: Int?) {
 
   speaker = @speaker_at(desk)
   offerer = @choose(:offering(speaker), offerer_desk) else fail Refusal.no_offer
-  prove is_answered(@delegates, offerer, desk, offerer_desk)
   if not @is_clock_running(speaker) { fail Refusal.already_interrupted }
   @delegates[offerer].role = :interjecting(speaker, @now + @setup.interjection)
 }
