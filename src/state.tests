@@ -348,6 +348,19 @@ test "a paused speaker's microphone is closed, so the interjector can use their 
   expect state.say("next") == "ok di"
 }
 
+test "a friend who keeps offering can't keep a speaker on the floor" {
+  var state = with_ana_called(Setup { ..small_hall, allowance: 1000, interjection: 2000 })
+
+  // Her one second and three interjections take seven seconds.
+  for _ in 0..7 {
+    _ = state.say("interject 2")
+    _ = state.say("accept 1")
+    state.wait(1s)
+  }
+
+  expect state.show("ana", "light used left") == "off 1000 0"
+}
+
 test "with several speakers or offers, a desk has to be named" {
   var state = with_offer(Setup { ..small_hall, microphones: 9 })
   state.play("speak 6; next")
