@@ -15,11 +15,14 @@ pub type MicrophoneCount = Int where 2 <= it <= 64
 // Time that's given to a delegate, in milliseconds: from a second to a day.
 pub type Grant = Int where 1000 <= it <= 86_400_000
 
+pub type InterjectionCount = Int where 0 <= it <= 100
+
 pub data Setup {
   desks: DeskCount,              // Desks are numbered from 1.
   microphones: MicrophoneCount,  // How many may be open at once, counting the chair's.
   allowance: Grant,
-  interjection: Grant,  // The longest that one may last.
+  interjection: Grant,                   // The longest that one may last.
+  max_interjections: InterjectionCount,  // How many one speech may take.
 }
 
 // Why a command was refused. The client is sent the case's name.
@@ -124,6 +127,26 @@ pub type Chamber {
     old @delegates.size <= @delegates.size and every i, was in old @delegates {
       if was.role is :speaking and is_microphone_open(old @delegates, i) {
         @delegates[i].used == was.used + (@now - old @now)
+      }
+    }
+  }
+
+  // **Speeches.** None goes on for ever, whatever interjections its speaker accepts.
+  claim every delegate in @delegates {
+    if delegate.role is :speaking { @now < latest_end(delegate, @setup) }
+  }
+
+  // That's measured from the speech's real start, which nothing moves.
+  claim every method {
+    every i, delegate in @delegates {
+      if delegate.role is :speaking {
+        i < old @delegates.size
+          and if old @delegates[i].role is :speaking {
+            delegate.called_at == old @delegates[i].called_at
+              and delegate.used_when_called == old @delegates[i].used_when_called
+          } else {
+            delegate.called_at == @now and delegate.used_when_called == delegate.used
+          }
       }
     }
   }

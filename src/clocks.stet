@@ -10,6 +10,13 @@ pub spec fn is_interrupted(delegates: [Delegate], speaker: Int) -> Bool {
   any other in delegates { other.role is :interjecting(to, _) and to == speaker }
 }
 
+// A speech may last for the time that its speaker had left, with any extensions since, plus the
+// permitted number of interjections at full length.
+spec fn latest_end(speaker: Delegate, setup: Setup) -> Int {
+  own_time = speaker.allowance - speaker.used_when_called
+  speaker.called_at + own_time + setup.max_interjections * setup.interjection
+}
+
 // Moves on to `time`, or to the first moment before it at which someone's time runs out. Stopping
 // there lets the caller record when each microphone closed, however long nobody has asked.
 pub fn Chamber.step_toward(edit self, time: Millis) {
@@ -36,6 +43,11 @@ pub fn Chamber.step_toward(edit self, time: Millis) {
   claim every i, was in old @delegates {
     (@delegates[i].role is :speaking)
       == (was.role is :speaking and @delegates[i].used < was.allowance)
+  }
+
+  // **Speeches.** Even one that ends in this step hasn't overrun.
+  claim every was in old @delegates {
+    if was.role is :speaking { @now <= latest_end(was, @setup) }
   }
 
   // An interjection goes on until its time is up.

@@ -37,6 +37,10 @@ pub data Delegate {
   turns: Size = 0,    // How many times the chair has called them.
   // They have one while they're in the queue. Later requests get higher ones.
   ticket: Size? = none,
+
+  // When their latest speech began, and how much they had used by then.
+  called_at: ProofOnly<Millis> = proof_only(0),
+  used_when_called: ProofOnly<Millis> = proof_only(0),
 }
 
 // Whether the chair could call them now. A delegate whose card is out keeps their place, but has no

@@ -29,6 +29,7 @@ fn main() {
     microphones: options.microphones,
     allowance: options.allowance.ms(),
     interjection: options.interjection.ms(),
+    max_interjections: 3,
   }
 
   with Shared = state.new(setup) {

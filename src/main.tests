@@ -71,7 +71,14 @@ test "the chair's console may be silent for an hour, and can then come back" wit
 
 // The real handlers and options, but with room for just one connection.
 fn main_with_one_slot() -> u8 {
-  setup = Setup { desks: 9, microphones: 3, allowance: 60_000, interjection: 15_000 }
+  setup = Setup {
+    desks: 9,
+    microphones: 3,
+    allowance: 60_000,
+    interjection: 15_000,
+    max_interjections: 3,
+  }
+
   with Shared = state.new(setup) {
     _ = listener.serve(
       "127.0.0.1",

@@ -117,7 +117,7 @@ fn State.answer(edit self, request: Request) -> Text {
 }
 
 fn State.info(self) -> Text {
-  Setup { desks, microphones, allowance, interjection } = @chamber.setup
+  Setup { desks, microphones, allowance, interjection, .. } = @chamber.setup
   limits = "microphones={microphones} allowance={allowance} interjection={interjection}"
   "ok desks={desks} {limits} run={@run_id}\n"
 }

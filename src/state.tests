@@ -3,7 +3,13 @@ import random
 import ./model { Model }
 import ./protocol
 
-const small_hall = Setup { desks: 9, microphones: 3, allowance: 60_000, interjection: 15_000 }
+const small_hall = Setup {
+  desks: 9,
+  microphones: 3,
+  allowance: 60_000,
+  interjection: 15_000,
+  max_interjections: 3,
+}
 
 // Returns the reply to a line, without its last newline.
 fn State.say(edit self, line: Str) -> Text {
@@ -511,6 +517,7 @@ fn play_random_debate(seed: u64, microphones: chamber.MicrophoneCount) -> Set<Te
     microphones,
     allowance: model.allowance_seconds * 1000,
     interjection: model.interjection_seconds * 1000,
+    max_interjections: 3,
   })
 
   var plain = Model(microphones), follower = Follower(), rng = random.new(seed)
