@@ -1,8 +1,5 @@
 # Notes
 
-## Open questions
-- **Should there be a limit on a speaker's interjections?** Here there's none yet. So with a friend who keeps offering, a speaker can hold the floor far beyond their allowance, until the chair stops them.
-
 ## Rules that must always hold
 1. The chair can always be heard.
 2. No more microphones are open than the limit allows, even at the moment when a speaker resumes.
@@ -12,6 +9,7 @@
 6. Nobody's clock runs past their allowance, and their speech ends when it's used up.
 7. A console that follows the events sees the same as one that polls.
 8. Nobody speaks for longer than their allowance: over all of their own speeches in a debate, their microphone is open for no longer than that.
+9. No speech lasts longer than the time that its speaker had left, plus any extensions, plus the permitted number of interjections at full length.
 
 ## Other rules
 - A delegate whose card is out keeps their place, and is passed over until it's back. So a repeat speaker can be called while a first-time speaker is walking to another desk.

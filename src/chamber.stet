@@ -43,6 +43,7 @@ pub type Refusal =
   | no_time_left
   | already_offering
   | already_interrupted
+  | too_many_interjections
   | no_speaker
   | no_offer
   | which_desk
@@ -147,6 +148,33 @@ pub type Chamber {
           } else {
             delegate.called_at == @now and delegate.used_when_called == delegate.used
           }
+      }
+    }
+  }
+
+  // All of a speech so far went on the speaker's clock, or on interjections that were counted. So
+  // will all of the time until the current one is cut off.
+  claim every delegate in @delegates {
+    if delegate.role is :speaking { @now <= accounted_until(delegate, @setup) }
+  }
+  claim every delegate in @delegates {
+    if delegate.role is :interjecting(to, until) {
+      to < @delegates.size and until <= accounted_until(@delegates[to], @setup)
+    }
+  }
+
+  // A speech takes no more than its number. Its count begins at zero, and only `accept` changes it.
+  claim every delegate in @delegates { delegate.interjections_taken <= @setup.max_interjections }
+  claim every method except [accept_interjection] {
+    every i, delegate in @delegates {
+      if delegate.role is :speaking {
+        i < old @delegates.size
+          and delegate.interjections_taken
+            == if old @delegates[i].role is :speaking {
+              old @delegates[i].interjections_taken
+            } else {
+              0
+            }
       }
     }
   }

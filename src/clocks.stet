@@ -17,6 +17,12 @@ spec fn latest_end(speaker: Delegate, setup: Setup) -> Int {
   speaker.called_at + own_time + setup.max_interjections * setup.interjection
 }
 
+// How far a speech would have got if each of its interjections had run to full length.
+spec fn accounted_until(speaker: Delegate, setup: Setup) -> Int {
+  own_time = speaker.used - speaker.used_when_called
+  speaker.called_at + own_time + speaker.interjections_taken * setup.interjection
+}
+
 // Moves on to `time`, or to the first moment before it at which someone's time runs out. Stopping
 // there lets the caller record when each microphone closed, however long nobody has asked.
 pub fn Chamber.step_toward(edit self, time: Millis) {

@@ -33,8 +33,9 @@ pub data Delegate {
   desk: Int? = none,  // The desk that the card is in.
   role: Role = :listening,
   used: Millis = 0,
-  allowance: Millis,  // For the whole debate, however many turns they take.
-  turns: Size = 0,    // How many times the chair has called them.
+  allowance: Millis,              // For the whole debate, however many turns they take.
+  turns: Size = 0,                // How many times the chair has called them.
+  interjections_taken: Size = 0,  // How many offers they've accepted in their latest speech.
   // They have one while they're in the queue. Later requests get higher ones.
   ticket: Size? = none,
 

@@ -51,6 +51,7 @@ pub fn Chamber.call_next(edit self) -> Card {
   speaker.role = :speaking
   speaker.ticket = none
   speaker.turns += 1
+  speaker.interjections_taken = 0
   speaker.called_at = proof_only(@now)
   speaker.used_when_called = proof_only(speaker.used)
   @side_in_turn = following(speaker.side)

@@ -46,21 +46,31 @@ pub fn Chamber.accept_interjection(edit self, desk: Int, offerer_desk: Int?) {
     }
   }
 
-  // An offer can be accepted unless the speaker is interrupted already.
+  // An offer can be accepted unless the speaker is interrupted already, or has had their number.
   claim succeeds == any i in 0..@delegates.size {
     is_answered(old @delegates, i, desk, offerer_desk)
       and old @delegates[i].role is :offering(speaker)
       and not is_interrupted(old @delegates, speaker)
+      and old @delegates[speaker].interjections_taken < @setup.max_interjections
   }
 
-  // Accepting one offer lets in nobody else.
+  // Accepting one offer counts as one for this speaker, and lets in nobody else.
   claim every i, was in old @delegates {
-    is_answered(old @delegates, i, desk, offerer_desk) or @delegates[i] == was
+    if succeeds and was.desk == desk {
+      @delegates[i] == Delegate { ..was, interjections_taken: was.interjections_taken + 1 }
+    } else {
+      is_answered(old @delegates, i, desk, offerer_desk) or @delegates[i] == was
+    }
   }
 
   speaker = @speaker_at(desk)
   offerer = @choose(:offering(speaker), offerer_desk) else fail Refusal.no_offer
   if not @is_clock_running(speaker) { fail Refusal.already_interrupted }
+  if @delegates[speaker].interjections_taken >= @setup.max_interjections {
+    fail Refusal.too_many_interjections
+  }
+
+  @delegates[speaker].interjections_taken += 1
   @delegates[offerer].role = :interjecting(speaker, @now + @setup.interjection)
 }
 

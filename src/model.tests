@@ -11,6 +11,7 @@ data Interjection { speaker: Text, left: Int }
 
 pub type Model {
   microphones: Int,
+  max_interjections: Int,
   pub readonly seconds: Int = 0,
   is_chair_on: Bool = false,
   people: Map<Text, Person> = Map(),
@@ -20,9 +21,12 @@ pub type Model {
   floor: List<Text> = [],
   offers: Map<Text, Text> = Map(),
   interjections: Map<Text, Interjection> = Map(),
+  accepted_by: List<Text> = [],  // A speaker's card, for each offer accepted in a current speech.
 }
 
-pub fn Model.new(microphones: Int) -> Model { Model { microphones } }
+pub fn Model.new(microphones: Int, max_interjections: Int) -> Model {
+  Model { microphones, max_interjections }
+}
 
 pub fn Model.tick(edit self) {
   @seconds += 1
@@ -68,7 +72,7 @@ pub fn Model.obey(edit self, command: Str) -> Bool {
       for card in @people.keys() { @people[card] = Person { side: @people[card].side } }
 
       self = Model {
-        ..Model(@microphones),
+        ..Model(@microphones, @max_interjections),
         seconds: @seconds,
         is_chair_on: @is_chair_on,
         people: @people,
@@ -111,6 +115,8 @@ fn Model.press(edit self, button: Str, desk: Int, other_desk: Int?) -> Bool {
     "accept" => {
       offerer = @pick(offerers, other_desk) else return false
       if @is_paused(card) { return false }
+      if @accepted_by.count(each => each == card) == @max_interjections { return false }
+      @accepted_by.push(card)
       @offers.swap_remove(offerer)
       @interjections[offerer] = Interjection { speaker: card, left: interjection_seconds }
     }
@@ -169,6 +175,7 @@ fn Model.pick(self, cards: [Text], desk: Int?) -> Text? {
 
 fn Model.silence(edit self, card: Text) {
   @floor.retain(each => each != card)
+  @accepted_by.retain(each => each != card)
   @offers.retain((from, to) => from != card and to != card)
   @interjections.retain((from, interjection) => from != card and interjection.speaker != card)
 }

@@ -367,6 +367,56 @@ test "a friend who keeps offering can't keep a speaker on the floor" {
   expect state.show("ana", "light used left") == "off 1000 0"
 }
 
+test "an interjection counts however soon it ends, and an offer past the limit still stands" {
+  var state = with_ana_called(Setup { ..small_hall, allowance: 1000, interjection: 2000 })
+  for _ in 0..3 { state.play("interject 2; accept 1; stop 2") }
+
+  state.play("interject 2")
+  expect state.say("accept 1") == "error too_many_interjections"
+  expect state.lights("ana bo") == "speaking offering"
+
+  state.wait(1s)
+  expect state.lights("ana bo") == "off off"
+  expect state.show("ana", "used left") == "1000 0"
+}
+
+test "only accepted offers count, and only a new speech begins the count again" {
+  var state = with_ana_called(Setup { ..small_hall, microphones: 4, max_interjections: 1 })
+  state.play("interject 2; decline 1; interject 2; stop 2; interject 2; accept 1; interject 3")
+  expect state.say("accept 1") == "error already_interrupted"
+  state.play("remove 2; extend ana 60")
+  expect state.say("accept 1") == "error too_many_interjections"
+
+  state.play("stop 1; speak 1")
+  expect state.say("next") == "ok ana"
+  state.play("interject 3; accept 1")
+}
+
+test "an interjection counts though its interjector is called, and each speech has its own count" {
+  var state = with_ana_called(Setup { ..small_hall, microphones: 3, max_interjections: 1 })
+  state.play("speak 2; interject 2; accept 1")
+  expect state.say("next") == "ok bo"
+  expect state.lights("ana bo") == "speaking speaking"
+
+  state.play("interject 3 1")
+  expect state.say("accept 1") == "error too_many_interjections"
+  state.play("interject 4 2; accept 2")
+}
+
+test "with no interjections permitted, any other refusal comes first" {
+  var state = with_ana_called(Setup { ..small_hall, microphones: 4, max_interjections: 0 })
+  expect state.say("accept 1") == "error no_offer"
+  state.play("interject 2")
+  expect state.say("accept 1") == "error too_many_interjections"
+  state.play("decline 1; interject 2; interject 3")
+
+  expect state.say("accept 1") == "error which_desk"
+  expect state.say("accept 1 4") == "error no_offer"
+  expect state.say("accept 1 5") == "error no_card"
+  expect state.say("accept 1 10") == "error no_such_desk"
+  expect state.say("accept 2") == "error not_speaking"
+}
+
 test "with several speakers or offers, a desk has to be named" {
   var state = with_offer(Setup { ..small_hall, microphones: 9 })
   state.play("speak 6; next")
@@ -498,29 +548,36 @@ fn Follower.status(self, now: Int) -> List<Text> {
 fn whole(word: Str) -> Int { word.to_int() else panic("{word} isn't a number") }
 
 test "the status, a plain model and a console that follows events all agree" (seed: u64) {
-  _ = play_random_debate(seed, each(2..=5))
+  _ = play_random_debate(seed, each(2..=5), each(0, 1, 3))
 }
 
 test "random debates get far enough to meet every refusal that a small hall can give" {
   var refusals = Set<Text>()
-  for seed in 0..20 { refusals.add_all(play_random_debate(u64(seed), 4)) }
+  for seed in 0..20 {
+    refusals.add_all(play_random_debate(u64(seed), 4, 3))
+    refusals.add_all(play_random_debate(u64(seed), 4, 1))
+  }
 
   missed = chamber.Refusal.all.filter(refusal => not refusals.has("error {refusal.name}"))
   expect missed == [:too_many_cards]
 }
 
 // Checks every step against the model, and returns the replies that were refusals.
-fn play_random_debate(seed: u64, microphones: chamber.MicrophoneCount) -> Set<Text> {
+fn play_random_debate(
+  seed: u64,
+  microphones: chamber.MicrophoneCount,
+  max_interjections: chamber.InterjectionCount,
+) -> Set<Text> {
   var refusals = Set<Text>()
   var state = State.new(Setup {
     desks: model.desks,
     microphones,
     allowance: model.allowance_seconds * 1000,
     interjection: model.interjection_seconds * 1000,
-    max_interjections: 3,
+    max_interjections,
   })
 
-  var plain = Model(microphones), follower = Follower(), rng = random.new(seed)
+  var plain = Model(microphones, max_interjections), follower = Follower(), rng = random.new(seed)
   for desk in 1..=4 {
     for command in ["issue d{desk} {model.sides[rng.below(2)]}", "insert {desk} d{desk}"] {
       state.play(command)
