@@ -1,4 +1,5 @@
 // chamber --listen HOST:PORT [--desks N] [--microphones N] [--allowance 3m] [--interjection 15s]
+//   [--max-interjections N]
 //
 // Plays a debating chamber's chain of microphone units. README.md describes the protocol.
 
@@ -6,18 +7,19 @@ import cli
 import net
 import tasks
 import server/listener
-import ./chamber { DeskCount, MicrophoneCount, Setup }
+import ./chamber { DeskCount, InterjectionCount, MicrophoneCount, Setup }
 import ./state { Shared }
 import ./talk
 
 type TimeLimit = Duration where 1s <= it <= 24h
 
 data Options is cli.Cli {
-  listen: net.Address,               // where consoles and desks connect
-  desks: DeskCount = 40,             // how many desks the hall has
-  microphones: MicrophoneCount = 4,  // how many may be open at once, counting the chair's
-  allowance: TimeLimit = 3m,         // each delegate's speaking time for the debate
-  interjection: TimeLimit = 15s,     // the longest that an interjection may last
+  listen: net.Address,                       // where consoles and desks connect
+  desks: DeskCount = 40,                     // how many desks the hall has
+  microphones: MicrophoneCount = 4,          // how many may be open at once, counting the chair's
+  allowance: TimeLimit = 3m,                 // each delegate's speaking time for the debate
+  interjection: TimeLimit = 15s,             // the longest that an interjection may last
+  max_interjections: InterjectionCount = 3,  // how many interjections one speech may take
 }
 
 // The exit code is 2 for a bad option, and 1 for any other failure.
@@ -29,7 +31,7 @@ fn main() {
     microphones: options.microphones,
     allowance: options.allowance.ms(),
     interjection: options.interjection.ms(),
-    max_interjections: 3,
+    max_interjections: options.max_interjections,
   }
 
   with Shared = state.new(setup) {

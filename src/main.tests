@@ -12,6 +12,12 @@ fn send(connection: Str, text: Str) -> Text {
   write_bytes(connection, text, 1s).bytes().utf8_lossy()
 }
 
+// Gives Ana the floor at desk 1, with Bo at desk 2.
+fn call_ana(connection: Str) {
+  cards = "issue ana government\nissue bo government\ninsert 1 ana\ninsert 2 bo\n"
+  expect send(connection, "{cards}speak 1\nnext\n") == "ok\nok\nok\nok\nok\nok ana\n"
+}
+
 test "every connection sees the same chamber" with scenarios {
   with_server(() => {
     expect send("desks", "issue ana government\r\n\nISSUE Bo Opposition\n") == "ok\nok\n"
@@ -175,6 +181,26 @@ test "consoles that call speakers at once can't exceed the limit" with scenarios
   })
 }
 
+test "clients that accept at once can't exceed a speech's interjections" with scenarios {
+  with_server(() => {
+    call_ana("desks")
+    for _ in 0..2 {
+      expect send("desks", "interject 2\naccept 1\nstop 2\n") == "ok\nok\nok\n"
+    }
+
+    for desk in 3..=6 {
+      expect send("desks", "issue d{desk} opposition\ninsert {desk} d{desk}\ninterject {desk}\n")
+        == "ok\nok\nok\n"
+    }
+
+    replies = simulate(
+      only: [],
+      () => tasks.map_index(4, i => send("client-{i}", "accept 1 {3 + i}\nstop {3 + i}\n")),
+    )
+    expect replies.count(reply => reply == "ok\nok\n") == 1
+  })
+}
+
 test "clients that act at once get events with no gap or repeat in their numbers" with scenarios {
   with_server(() => {
     _ = simulate(
@@ -205,13 +231,37 @@ test "info gives the options, and a run that differs after a restart" with scena
   flags = "--listen 127.0.0.1:8090 --desks 9 --microphones 2 --allowance 1.5s --interjection 1m"
   scenarios.run(main, settings: flags.words().list(), () => {
     before = send("a", "info\n")
-    expect before.starts_with("ok desks=9 microphones=2 allowance=1500 interjection=60000 run=")
+    expect before.starts_with(
+      "ok desks=9 microphones=2 allowance=1500 interjection=60000 max_interjections=3 run="
+    )
     expect send("b", "info\n") == before
 
     scenarios.kill()
     scenarios.start([])
     after = send("c", "info\n")
     expect after.size == before.size and after != before
+  })
+}
+
+test "info gives the defaults" with scenarios {
+  with_server(() => {
+    expect send("a", "info\n").starts_with(
+      "ok desks=40 microphones=4 allowance=180000 interjection=15000 max_interjections=3 run="
+    )
+  })
+}
+
+test "a speech takes as many interjections as the option says" with scenarios {
+  limit = each(0, 1, 100)
+  flags = "--listen 127.0.0.1:8090 --max-interjections {limit}"
+  scenarios.run(main, settings: flags.words().list(), () => {
+    expect send("a", "info\n").contains(" max_interjections={limit} ")
+    call_ana("a")
+    for _ in 0..limit {
+      expect send("a", "interject 2\naccept 1\nstop 2\n") == "ok\nok\nok\n"
+    }
+
+    expect send("a", "interject 2\naccept 1\n") == "ok\nerror too_many_interjections\n"
   })
 }
 

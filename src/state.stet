@@ -117,9 +117,9 @@ fn State.answer(edit self, request: Request) -> Text {
 }
 
 fn State.info(self) -> Text {
-  Setup { desks, microphones, allowance, interjection, .. } = @chamber.setup
+  Setup { desks, microphones, allowance, interjection, max_interjections } = @chamber.setup
   limits = "microphones={microphones} allowance={allowance} interjection={interjection}"
-  "ok desks={desks} {limits} run={@run_id}\n"
+  "ok desks={desks} {limits} max_interjections={max_interjections} run={@run_id}\n"
 }
 
 fn State.listing(self, lines: [Text]) -> Text {

@@ -53,9 +53,21 @@ fn run_out_of_time(edit console: Connection) {
   check(speaker.ends_with("light=off turns=1 used=1000 left=0"), "the speech didn't end on time")
 }
 
+fn refuse_bad_options(program: Setting, port: net.Port) {
+  for value in ["101", "-1", "1.5", "many"] {
+    flags = "--listen 127.0.0.1:{port} --max-interjections {value}"
+    command = exec.any_program(program, flags.words().map(flag => "{flag}"))
+    :started(server) = exec.start(command, exec.Start {}) else panic("the program didn't run")
+    ending = tasks.limit_waits(10s, () => Exec.wait(server))
+    check(ending is :exited(2), "a bad option wasn't refused")
+  }
+}
+
 fn main() {
   program = Env.get("PROGRAM") else panic("PROGRAM isn't set")
   port = settings.port("PORT") else panic("PORT isn't set")
+  refuse_bad_options(program, port)
+
   flags = "--listen 127.0.0.1:{port} --desks {desks} --microphones {microphones} --allowance 1s"
   command = exec.any_program(program, flags.words().map(flag => "{flag}"))
   :started(server) = exec.start(command, exec.Start { output: :pipe, error: :inherit })
