@@ -9,7 +9,7 @@ pub const max_cards = 1000
 pub type DeskCount = Int where 1 <= it <= max_cards
 
 // The chair has one of them, so a debate needs at least two. Catching up on the clocks takes longer
-// with each open microphone, and with 64 it still takes only a few milliseconds.
+// with each speech and interjection, and with 64 channels it still takes only about 20 ms.
 pub type MicrophoneCount = Int where 2 <= it <= 64
 
 // Time that's given to a delegate, in milliseconds: from a second to a day.

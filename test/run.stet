@@ -9,6 +9,7 @@ import server/listener { Connection }
 import ./hall { ask, card, check, desks, field, fill_the_hall, order }
 
 const microphones = 64
+const max_interjections = 100
 const kept_events = 100_000
 
 // Each withdrawal from the head of the queue moves everyone else up, which is an event for each.
@@ -44,6 +45,40 @@ fn call_from_many_consoles(edit console: Connection, port: net.Port) {
   order(edit console, "chair on")
 }
 
+fn desks_showing(edit console: Connection, light: Str) -> List<Int> {
+  ask(edit console, "status")
+    .filter(line => line.contains(" light={light} "))
+    .filter_map(line => field(line, "desk"))
+}
+
+// Every channel but the chair's has a speech on it, and all of them are interrupted at once.
+fn interrupt_every_speaker(edit console: Connection) {
+  speakers = desks_showing(edit console, "speaking")
+  listeners = desks_showing(edit console, "waiting")
+  check(speakers.size == microphones - 1, "a channel is free")
+  for i, speaker in speakers {
+    order(edit console, "interject {listeners[i]} {speaker}")
+    order(edit console, "accept {speaker}")
+  }
+
+  check(desks_showing(edit console, "paused") == speakers, "a speaker wasn't paused")
+  check(ask(edit console, "next") == ["error no_channel"], "a paused speech lost its channel")
+  for i in 0..speakers.size { order(edit console, "stop {listeners[i]}") }
+
+  check(desks_showing(edit console, "speaking") == speakers, "a speaker didn't resume")
+
+  offer = "interject {listeners[0]} {speakers[0]}"
+  for _ in 1..max_interjections {
+    for command in [offer, "accept {speakers[0]}", "stop {listeners[0]}"] {
+      order(edit console, command)
+    }
+  }
+
+  order(edit console, offer)
+  refusal = ask(edit console, "accept {speakers[0]}")
+  check(refusal == ["error too_many_interjections"], "an interjection too many")
+}
+
 fn run_out_of_time(edit console: Connection) {
   order(edit console, "reset")
   order(edit console, "speak 1")
@@ -68,7 +103,8 @@ fn main() {
   port = settings.port("PORT") else panic("PORT isn't set")
   refuse_bad_options(program, port)
 
-  flags = "--listen 127.0.0.1:{port} --desks {desks} --microphones {microphones} --allowance 1s"
+  sizes = "--desks {desks} --microphones {microphones} --max-interjections {max_interjections}"
+  flags = "--listen 127.0.0.1:{port} {sizes} --allowance 1s"
   command = exec.any_program(program, flags.words().map(flag => "{flag}"))
   :started(server) = exec.start(command, exec.Start { output: :pipe, error: :inherit })
     else panic("the server didn't start")
@@ -79,6 +115,7 @@ fn main() {
   fill_the_hall(edit console)
   overflow_the_journal(edit console)
   call_from_many_consoles(edit console, port)
+  interrupt_every_speaker(edit console)
   run_out_of_time(edit console)
 
   // On Windows, :term is a kill.
