@@ -67,6 +67,7 @@ pub fn Feed.publish(edit self, chamber: Chamber) {
     @journal.add(event_text(chamber.now, line))
   }
 
+  // A console that had followed the old events, and now gets the new ones, has followed them all.
   proof board.following_in_two_parts(@opening, @lines, changed)
   @lines = proof_only(@lines + changed)
   @times = proof_only(@times + changed.map(_ => chamber.now))
