@@ -3,7 +3,7 @@ import ./chamber {
   Chamber, count_open_microphones, is_interrupted, is_microphone_open,
   microphones_keep_to_the_limit,
 }
-import ./delegate { Card, Delegate, Millis, Side, is_ahead }
+import ./delegate { Card, Delegate, Millis, Side, Timing, is_ahead }
 
 pub type Light = off | waiting | speaking | paused | offering | interjecting
 
@@ -23,11 +23,12 @@ pub data Row {
   allowance: Millis,
 }
 
-pub type Line = chair(is_on: Bool) | next(Card?) | card(Row)
+pub type Line = chair(is_on: Bool) | next(card: Card?, timing: Timing?) | card(Row)
 
 pub fn lines(chamber: Chamber) -> List<Line> {
   claim result.size == 2 + chamber.delegates.size and result[0] == :chair(chamber.chair_is_on)
-  claim result[1] is :next(announced)
+  claim result[1] is :next(announced, timing)
+    and timing == chamber.timing
     and if chamber.next_speaker() is some(next) {
       announced == chamber.delegates[next].card
     } else {
@@ -45,7 +46,7 @@ pub fn lines(chamber: Chamber) -> List<Line> {
 
   // **Places.** Whoever is announced has the best place on their side, of those who are at a desk.
   claim every line in result {
-    if line is :card(row) and result[1] == :next(row.card) {
+    if line is :card(row) and result[1] == :next(row.card, chamber.timing) {
       row.place is some(place) and every other in result {
         if other is :card(rival)
             and rival.side == row.side
@@ -58,7 +59,7 @@ pub fn lines(chamber: Chamber) -> List<Line> {
   }
 
   next = chamber.next_speaker().map(index => chamber.delegates[index].card)
-  var board: List<Line> = [:chair(chamber.chair_is_on), :next(next)]
+  var board: List<Line> = [:chair(chamber.chair_is_on), :next(next, chamber.timing)]
   spec heading = board
   for index, place in places(chamber) {
     invariant board.size == 2 + index and board[0] == heading[0] and board[1] == heading[1]
@@ -113,7 +114,7 @@ spec fn shows(chamber: Chamber, index: Int, row: Row) -> Bool {
 spec fn shows_open_microphone(line: Line) -> Bool {
   match line {
     :chair(is_on) => is_on
-    :next(_) => false
+    :next(_, _) => false
     :card(row) => row.light is :speaking | :interjecting
   }
 }
@@ -122,7 +123,7 @@ spec fn shows_open_microphone(line: Line) -> Bool {
 pub spec fn has_same_subject(one: Line, other: Line) -> Bool {
   match one {
     :chair(_) => other is :chair(_)
-    :next(_) => other is :next(_)
+    :next(_, _) => other is :next(_, _)
     :card(row) => other is :card(theirs) and theirs.card == row.card
   }
 }
@@ -156,7 +157,7 @@ pub spec fn is_continued_by(before: [Line], after: [Line]) -> Bool {
 pub spec fn has_layout_of(board: [Line], chamber: Chamber) -> Bool {
   2 <= board.size <= 2 + chamber.delegates.size
     and board[0] is :chair(_)
-    and board[1] is :next(_)
+    and board[1] is :next(_, _)
     and every i in 2..board.size {
       board[i] is :card(row) and row.card == chamber.delegates[i - 2].card
     }
@@ -257,9 +258,15 @@ fn light(delegate: Delegate, is_clock_running: Bool) -> Light {
 pub fn Line.render(self, now: Millis) -> Text {
   match self {
     :chair(is_on) => if is_on { "chair on" } else { "chair off" }
-    :next(card) => if card is some(name) { "next {name}" } else { "next -" }
+    :next(card, timing) => render_next(card, timing)
     :card(row) => row.render(now)
   }
+}
+
+fn render_next(card: Card?, timing: Timing?) -> Text {
+  text: Text = if card is some(name) { "next {name}" } else { "next -" }
+  Timing { limit, warn, protect } = timing else return text
+  "{text} limit={limit} warn={warn} protect={protect}"
 }
 
 fn Row.render(self, now: Millis) -> Text {

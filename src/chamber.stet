@@ -1,8 +1,8 @@
 // The chamber and its rules. Nothing here waits or reads a clock, and other modules can only change
 // a Chamber through its methods. A method that refuses a command changes nothing.
-part cards, queue, floor, clocks, interjections
+part cards, queue, floor, clocks, interjections, timing
 
-import ./delegate { Card, Delegate, Millis, Role, Side, following, is_ahead }
+import ./delegate { Card, Delegate, Grant, Millis, Role, Side, Timing, following, is_ahead }
 
 pub const max_cards = 1000
 
@@ -11,9 +11,6 @@ pub type DeskCount = Int where 1 <= it <= max_cards
 // The chair has one of them, so a debate needs at least two. Catching up on the clocks takes longer
 // with each speech and interjection, and with 64 channels it still takes only about 20 ms.
 pub type MicrophoneCount = Int where 2 <= it <= 64
-
-// Time that's given to a delegate, in milliseconds: from a second to a day.
-pub type Grant = Int where 1000 <= it <= 86_400_000
 
 pub type InterjectionCount = Int where 0 <= it <= 100
 
@@ -54,6 +51,7 @@ pub type Chamber {
   // Delegates are never removed or reordered, so an index identifies one.
   pub readonly delegates: List<Delegate> = [],
   pub readonly chair_is_on: Bool = false,
+  pub readonly timing: Timing? = none,  // For the speeches that start from now on.
   pub readonly now: Millis = 0,
   next_ticket: Size = 0,
   side_in_turn: Side = :government,  // The side that's called next, if it has anyone ready.
@@ -70,6 +68,9 @@ pub type Chamber {
 
   // Nothing but the chair's own switch silences the chair.
   claim every method except [switch_chair] { @chair_is_on == old @chair_is_on }
+
+  // The timing stays as the chair set it, even at a reset.
+  claim every method except [set_timing] { @timing == old @timing }
 
   // A card is never cancelled, and keeps its name and its side.
   claim every method {
@@ -274,11 +275,13 @@ pub type Chamber {
 
 pub fn Chamber.new(setup: Setup) -> Chamber {
   claim result.setup == setup and result.delegates.is_empty() and result.now == 0
+  claim result.timing is none
 
   Chamber { setup }
 }
 
-// Begins a new debate. The cards stay in their desks, and the chair's microphone stays as it is.
+// Begins a new debate. The cards stay in their desks, and the chair's microphone and the timing
+// stay as they are.
 pub fn Chamber.reset(edit self) {
   claim @side_in_turn == :government
   claim every delegate in @delegates {

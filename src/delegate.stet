@@ -14,6 +14,14 @@ fn is_card(name: Str) -> Bool {
 // A length of time, or a time since the server started.
 pub type Millis = Size
 
+// Time that's given to a delegate, in milliseconds: from a second to a day.
+pub type Grant = Int where 1000 <= it <= 86_400_000
+
+// How long a speech may be, how long before its end the warning comes on, and how much of each end
+// is protected from interjections.
+pub data Timing { limit: Grant, warn: Millis, protect: Millis }
+  where warn <= limit and protect <= limit
+
 pub type Side = government | opposition | crossbench
 
 pub table following(side: Side) -> Side {

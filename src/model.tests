@@ -8,12 +8,14 @@ pub const sides: List<Text> = ["government", "opposition", "crossbench"]
 
 data Person { side: Text, turns: Int = 0, used: Int = 0, left: Int = allowance_seconds }
 data Interjection { speaker: Text, left: Int }
+data Timer { limit: Int, warn: Int, protect: Int }
 
 pub type Model {
   microphones: Int,
   max_interjections: Int,
   pub readonly seconds: Int = 0,
   is_chair_on: Bool = false,
+  timing: Timer? = none,
   people: Map<Text, Person> = Map(),
   seats: Map<Int, Text> = Map(),
   queue: List<Text> = [],
@@ -59,6 +61,10 @@ pub fn Model.obey(edit self, command: Str) -> Bool {
       @people[card].left += number(seconds)
     }
     ["chair", state] => @is_chair_on = state == "on"
+    ["timing", "off"] => @timing = none
+    ["timing", limit, warn, protect] => {
+      @timing = Timer { limit: number(limit), warn: number(warn), protect: number(protect) }
+    }
     ["next"] => {
       card = @next() else return false
       if not @has_free_channel() { return false }
@@ -75,6 +81,7 @@ pub fn Model.obey(edit self, command: Str) -> Bool {
         ..Model(@microphones, @max_interjections),
         seconds: @seconds,
         is_chair_on: @is_chair_on,
+        timing: @timing,
         people: @people,
         seats: @seats,
       }
@@ -131,6 +138,10 @@ fn Model.press(edit self, button: Str, desk: Int, other_desk: Int?) -> Bool {
 pub fn Model.status(self) -> List<Text> {
   var lines: List<Text> = [if @is_chair_on { "chair on" } else { "chair off" }]
   lines.push("next {@next() else "-"}")
+  if @timing is some(set) {
+    lines[1].add(" limit={set.limit * 1000} warn={set.warn * 1000} protect={set.protect * 1000}")
+  }
+
   for card, person in @people {
     var line = "card {card} side={person.side}"
     if @desk_of(card) is some(desk) { line.add(" desk={desk}") }

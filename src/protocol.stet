@@ -1,6 +1,5 @@
 // Parses a line into a request. README.md describes the protocol.
-import ./chamber { Grant }
-import ./delegate { Card, Side }
+import ./delegate { Card, Grant, Millis, Side, Timing }
 
 // A request that may change the chamber.
 pub type Command =
@@ -16,6 +15,7 @@ pub type Command =
   | chair(is_on: Bool)
   | next
   | extend(card: Card, extra: Grant)
+  | timing(Timing?)
   | reset
 
 pub type Request = command(Command) | info | status | since(event: Size)
@@ -41,6 +41,7 @@ pub fn parse(line: [u8]) -> Request {
     "chair" => parse_chair(arguments)
     "next" => without_arguments(arguments, :command(:next))
     "extend" => parse_extend(arguments)
+    "timing" => parse_timing(arguments)
     "reset" => without_arguments(arguments, :command(:reset))
     "info" => without_arguments(arguments, :info)
     "status" => without_arguments(arguments, :status)
@@ -75,8 +76,17 @@ fn parse_chair(arguments: [Str]) -> Request? {
 
 fn parse_extend(arguments: [Str]) -> Request? {
   [card, seconds] = arguments else return none
-  millis = try Int(try parse_number(seconds)).checked_mul(1000)
-  :command(:extend(try Card.of(card), try Grant.of(millis)))
+  :command(:extend(try Card.of(card), try Grant.of(try parse_seconds(seconds))))
+}
+
+fn parse_timing(arguments: [Str]) -> Request? {
+  if arguments is ["off"] { return :command(:timing(none)) }
+  [limit_word, warn_word, protect_word] = arguments else return none
+  limit = try Grant.of(try parse_seconds(limit_word))
+  warn = try parse_seconds(warn_word)
+  protect = try parse_seconds(protect_word)
+  if warn > limit or protect > limit { return none }
+  :command(:timing(Timing { limit, warn, protect }))
 }
 
 fn parse_since(arguments: [Str]) -> Request? {
@@ -95,6 +105,10 @@ fn parse_desks(arguments: [Str], make_command: fn(Int, Int?) -> Command) -> Requ
     [desk, other] => :command(make_command(try parse_number(desk), try parse_number(other)))
     else => none
   }
+}
+
+fn parse_seconds(word: Str) -> Millis? {
+  Millis.of(try Int(try parse_number(word)).checked_mul(1000))
 }
 
 fn parse_number(word: Str) -> Size? { Size.of(try word.parse_digits(10)) }

@@ -14,6 +14,19 @@ test "a command's arguments are checked" {
     "extend ana 0",
     "extend ana 86401",
     "extend ana 72057594037927936",
+    "timing",
+    "timing 5",
+    "timing 5 1",
+    "timing 5 1 1 1",
+    "timing on",
+    "timing off 1",
+    "timing 0 0 0",
+    "timing 86401 0 0",
+    "timing 5 6 0",
+    "timing 5 0 6",
+    "timing 5 -1 0",
+    "timing 1.5 0 0",
+    "timing 5 0 72057594037927936",
     "interject",
     "accept 1 bo",
     "decline 1 2 3",

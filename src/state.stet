@@ -155,6 +155,7 @@ fn run(edit chamber: Chamber, command: Command) -> Text {
     :chair(is_on) => chamber.switch_chair(is_on)
     :next => return "ok {chamber.call_next()}\n"
     :extend(card, extra) => chamber.extend_allowance(card, extra)
+    :timing(timing) => chamber.set_timing(timing)
     :reset => chamber.reset()
   }
 

@@ -292,11 +292,17 @@ test "an offer lapses when the speaker's time runs out" {
   expect state.say("accept 1") == "error not_speaking"
 }
 
-// Ana has just been called. She and Bo are government, Cy is opposition and Di is crossbench.
-fn with_ana_called(setup: Setup) -> State {
+// Ana and Bo are government, Cy is opposition and Di is crossbench, at desks 1 to 4.
+fn with_four_seated(setup: Setup) -> State {
   var state = State.new(setup)
   state.play("issue ana government; issue bo government; issue cy opposition; issue di crossbench")
-  state.play("insert 1 ana; insert 2 bo; insert 3 cy; insert 4 di; speak 1; next")
+  state.play("insert 1 ana; insert 2 bo; insert 3 cy; insert 4 di")
+  state
+}
+
+fn with_ana_called(setup: Setup) -> State {
+  var state = with_four_seated(setup)
+  state.play("speak 1; next")
   state
 }
 
@@ -435,6 +441,45 @@ test "with several speakers or offers, a desk has to be named" {
   expect state.show("flo", "light used") == "speaking 5000"
 }
 
+// ## Timed speeches
+
+const default_hall = Setup {
+  desks: 40,
+  microphones: 4,
+  allowance: 180_000,
+  interjection: 15_000,
+  max_interjections: 3,
+}
+
+// Returns the line of the status that begins with `subject`.
+fn State.line(edit self, subject: Str) -> Text {
+  status = @say("status")
+  status.lines().first_where(line => line.starts_with("{subject} ")) else panic("no {subject}")
+}
+
+test "the next line ends with the timing while it's set" {
+  var state = with_four_seated(default_hall)
+  state.play("timing 4 1 0; speak 1")
+  expect state.line("next") == "next ana limit=4000 warn=1000 protect=0"
+  state.play("timing 86400 86400 86400")
+  expect state.line("next") == "next ana limit=86400000 warn=86400000 protect=86400000"
+  state.play("TIMING Off")
+  expect state.line("next") == "next ana"
+}
+
+test "a reset leaves the timing as it is" {
+  var state = with_four_seated(default_hall)
+  state.play("timing 5 5 5; reset")
+  expect state.line("next") == "next - limit=5000 warn=5000 protect=5000"
+}
+
+test "setting the timing is an event, if that changes it" {
+  var state = State.new(default_hall)
+  state.play("timing off; timing 1 0 1; timing 1 0 1; timing off")
+  expect state.say("since 0").lines()[1..]
+    == ["1 0 next - limit=1000 warn=0 protect=1000", "2 0 next -"]
+}
+
 // ## A new debate
 
 test "a reset clears the floor, the queue and the clocks, and leaves the cards and the chair" {
@@ -492,7 +537,7 @@ test "a long run of events comes in pages" {
 const verbs = """
   issue insert insert insert insert insert insert remove speak speak speak speak speak withdraw
   next next stop stop interject interject interject interject accept accept accept accept accept
-  decline chair extend extend
+  decline chair extend extend timing
   """
 
 fn random_command(edit rng: random.Rng) -> Text {
@@ -508,9 +553,17 @@ fn random_command(edit rng: random.Rng) -> Text {
     "next" => "next"
     "chair" => if rng.below(2) == 0 { "chair on" } else { "chair off" }
     "extend" => "extend {card} {1 + rng.below(5)}"
+    "timing" => random_timing(edit rng)
     "interject" | "accept" | "decline" => "{verb} {desk}{other_desk}"
     else => "{verb} {desk}"
   }
+}
+
+fn random_timing(edit rng: random.Rng) -> Text {
+  if rng.below(2) == 0 { return "timing off" }
+  limit = 1 + rng.below(10)
+  longest_protection = if rng.below(4) == 0 { limit } else { limit / 3 }
+  "timing {limit} {rng.below(limit + 1)} {rng.below(longest_protection + 1)}"
 }
 
 // A console that only asks for events. It keeps each line, and the time of its event.
