@@ -10,6 +10,9 @@ pub type Light = off | waiting | speaking | paused | offering | interjecting
 // A running clock is given by the time at which it would have read zero.
 pub type Stopwatch = stopped(used: Millis) | running(zero_at: Int)
 
+// A timed speech's end is given as a reading of the speaker's stopwatch, which time doesn't change.
+pub data Countdown { cutoff: Millis }
+
 pub data Row {
   card: Card,
   side: Side,
@@ -21,6 +24,7 @@ pub data Row {
   turns: Size,
   stopwatch: Stopwatch,
   allowance: Millis,
+  countdown: Countdown?,  // Only during a timed speech.
 }
 
 pub type Line = chair(is_on: Bool) | next(card: Card?, timing: Timing?) | card(Row)
@@ -243,7 +247,13 @@ fn row(chamber: Chamber, index: Size, place: Size?) -> Row {
       :stopped(delegate.used)
     },
     allowance: delegate.allowance,
+    countdown: countdown(delegate),
   }
+}
+
+fn countdown(delegate: Delegate) -> Countdown? {
+  if delegate.current_timing() is none { return none }
+  Countdown { cutoff: delegate.cutoff() }
 }
 
 fn light(delegate: Delegate, is_clock_running: Bool) -> Light {
@@ -282,5 +292,6 @@ fn Row.render(self, now: Millis) -> Text {
   if @until is some(until) { text.add(" until={until}") }
   if @place is some(place) { text.add(" place={place}") }
   text.add(" turns={@turns} used={used} left={@allowance - used}")
+  if @countdown is some(countdown) { text.add(" remaining={countdown.cutoff - used}") }
   text
 }

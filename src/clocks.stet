@@ -92,7 +92,7 @@ fn Chamber.time_until_change(self, limit: Millis) -> Millis {
 
   var soonest = limit
   for index, delegate in @delegates {
-    if @is_clock_running(index) { soonest = min(soonest, delegate.allowance - delegate.used) }
+    if @is_clock_running(index) { soonest = min(soonest, delegate.cutoff() - delegate.used) }
     if delegate.role is :interjecting(_, until) { soonest = min(soonest, until - @now) }
   }
 
@@ -103,7 +103,7 @@ fn Chamber.delegate_after(self, index: Size, elapsed: Millis) -> Delegate {
   var delegate = copy @delegates[index]
   if @is_clock_running(index) {
     delegate.used += elapsed
-    if delegate.used == delegate.allowance { delegate.role = :listening }
+    if delegate.used == delegate.cutoff() { delegate.role = :listening }
   }
 
   if delegate.role is :interjecting(_, until) and until == @now + elapsed {

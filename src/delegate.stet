@@ -47,9 +47,21 @@ pub data Delegate {
   // They have one while they're in the queue. Later requests get higher ones.
   ticket: Size? = none,
 
-  // When their latest speech began, and how much they had used by then.
+  // When their latest speech began, how much they had used by then, and the timing that it took.
   called_at: ProofOnly<Millis> = proof_only(0),
-  used_when_called: ProofOnly<Millis> = proof_only(0),
+  used_when_called: Millis = 0,
+  timing: Timing? = none,
+}
+
+// Returns none unless they're making a timed speech, paused or not.
+pub fn Delegate.current_timing(self) -> Timing? {
+  if @role is :speaking { @timing } else { none }
+}
+
+// Returns what their clock will read when time ends their speech.
+pub fn Delegate.cutoff(self) -> Millis {
+  timing = @timing else return @allowance
+  min(@used_when_called + timing.limit, @allowance)
 }
 
 // Whether the chair could call them now. A delegate whose card is out keeps their place, but has no

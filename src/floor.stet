@@ -53,7 +53,8 @@ pub fn Chamber.call_next(edit self) -> Card {
   speaker.turns += 1
   speaker.interjections_taken = 0
   speaker.called_at = proof_only(@now)
-  speaker.used_when_called = proof_only(speaker.used)
+  speaker.used_when_called = speaker.used
+  speaker.timing = @timing
   @side_in_turn = following(speaker.side)
   speaker.card
 }

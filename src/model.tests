@@ -8,7 +8,7 @@ pub const sides: List<Text> = ["government", "opposition", "crossbench"]
 
 data Person { side: Text, turns: Int = 0, used: Int = 0, left: Int = allowance_seconds }
 data Interjection { speaker: Text, left: Int }
-data Timer { limit: Int, warn: Int, protect: Int }
+data Timer { limit: Int, warn: Int, protect: Int, spoken: Int = 0 }
 
 pub type Model {
   microphones: Int,
@@ -21,6 +21,7 @@ pub type Model {
   queue: List<Text> = [],
   last_side: Text = "crossbench",
   floor: List<Text> = [],
+  timers: Map<Text, Timer> = Map(),  // For the timed speeches that are going on.
   offers: Map<Text, Text> = Map(),
   interjections: Map<Text, Interjection> = Map(),
   accepted_by: List<Text> = [],  // A speaker's card, for each offer accepted in a current speech.
@@ -36,7 +37,8 @@ pub fn Model.tick(edit self) {
     if @is_paused(card) { continue }
     @people[card].used += 1
     @people[card].left -= 1
-    if @people[card].left == 0 { @silence(card) }
+    if @timers.has(card) { @timers[card].spoken += 1 }
+    if @people[card].left == 0 or @remaining(card) == 0 { @silence(card) }
   }
 
   for card in @interjections.keys() { @interjections[card].left -= 1 }
@@ -71,6 +73,7 @@ pub fn Model.obey(edit self, command: Str) -> Bool {
       @silence(card)
       @queue.retain(each => each != card)
       @floor.push(card)
+      if @timing is some(set) { @timers[card] = set }
       @people[card].turns += 1
       @last_side = @people[card].side
     }
@@ -147,10 +150,17 @@ pub fn Model.status(self) -> List<Text> {
     if @desk_of(card) is some(desk) { line.add(" desk={desk}") }
     line.add(" light={@light(card)}")
     if @queue_of(person.side).find(card) is some(ahead) { line.add(" place={ahead + 1}") }
-    lines.push("{line} turns={person.turns} used={person.used * 1000} left={person.left * 1000}")
+    line.add(" turns={person.turns} used={person.used * 1000} left={person.left * 1000}")
+    if @remaining(card) is some(seconds) { line.add(" remaining={seconds * 1000}") }
+    lines.push(line)
   }
 
   lines
+}
+
+fn Model.remaining(self, card: Text) -> Int? {
+  timer = try @timers.get(card)
+  min(timer.limit - timer.spoken, @people[card].left)
 }
 
 fn Model.light(self, card: Text) -> Text {
@@ -186,6 +196,7 @@ fn Model.pick(self, cards: [Text], desk: Int?) -> Text? {
 
 fn Model.silence(edit self, card: Text) {
   @floor.retain(each => each != card)
+  @timers.swap_remove(card)
   @accepted_by.retain(each => each != card)
   @offers.retain((from, to) => from != card and to != card)
   @interjections.retain((from, interjection) => from != card and interjection.speaker != card)

@@ -480,6 +480,56 @@ test "setting the timing is an event, if that changes it" {
     == ["1 0 next - limit=1000 warn=0 protect=1000", "2 0 next -"]
 }
 
+// Ana has just been called, at time 0, with this timing.
+fn with_timed_speech(timing: Str, setup: Setup = default_hall) -> State {
+  var state = with_four_seated(setup)
+  state.play("timing {timing}; speak 1; next")
+  state
+}
+
+test "a speech ends at its limit, and its speaker keeps the rest of their allowance" {
+  var state = with_timed_speech("4 0 0")
+  state.play("interject 3")
+  state.wait(3999ms)
+  expect state.show("ana", "light left remaining") == "speaking 176001 1"
+  state.wait(each(1ms, 24h * 3650))
+  expect state.show("ana", "light used left remaining") == "off 4000 176000 -"
+  expect state.show("cy", "light") == "off"
+
+  state.play("speak 1; speak 2")
+  expect state.hear_everyone() == "bo ana"
+}
+
+test "each speech has a whole limit, or what's left of the allowance if that's less" {
+  var state = with_timed_speech("4 0 0", Setup { ..default_hall, allowance: 9500 })
+  for remaining in ["4000", "4000", "1500"] {
+    expect state.show("ana", "remaining") == remaining
+    state.wait(5s)
+    _ = state.say("speak 1")
+    _ = state.say("next")
+  }
+
+  expect state.show("ana", "light turns used left") == "off 3 9500 0"
+}
+
+test "a speech keeps the timing that it began with, or stays untimed" {
+  var state = with_timed_speech("4 0 0")
+  state.play("timing off; speak 2; next; timing 2 0 0; speak 3; next; timing 9 0 0")
+  expect ["ana", "bo", "cy"].map(card => state.show(card, "remaining")) == ["4000", "-", "2000"]
+  state.wait(1h)
+  expect ["ana", "bo", "cy"].map(card => state.show(card, "used")) == ["4000", "180000", "2000"]
+
+  state.play("timing off; speak 1; next")
+  state.wait(5s)
+  expect state.show("ana", "light used remaining") == "speaking 9000 -"
+}
+
+test "extending an allowance never adds to a limit" {
+  var state = with_timed_speech("4 0 0", Setup { ..default_hall, allowance: 3000 })
+  state.play("extend ana 60")
+  expect state.show("ana", "left remaining") == "63000 4000"
+}
+
 // ## A new debate
 
 test "a reset clears the floor, the queue and the clocks, and leaves the cards and the chair" {
@@ -592,6 +642,10 @@ fn Follower.status(self, now: Int) -> List<Text> {
       .map(word => {
         if word.strip_prefix("used=") is some(used) { return "used={whole(used) + elapsed}" }
         if word.strip_prefix("left=") is some(left) { return "left={whole(left) - elapsed}" }
+        if word.strip_prefix("remaining=") is some(remaining) {
+          return "remaining={whole(remaining) - elapsed}"
+        }
+
         "{word}"
       })
       .join(" ")
