@@ -11,7 +11,7 @@ pub type Light = off | waiting | speaking | paused | offering | interjecting
 pub type Stopwatch = stopped(used: Millis) | running(zero_at: Int)
 
 // A timed speech's end is given as a reading of the speaker's stopwatch, which time doesn't change.
-pub data Countdown { cutoff: Millis }
+pub data Countdown { cutoff: Millis, has_warning: Bool }
 
 pub data Row {
   card: Card,
@@ -253,7 +253,7 @@ fn row(chamber: Chamber, index: Size, place: Size?) -> Row {
 
 fn countdown(delegate: Delegate) -> Countdown? {
   if delegate.current_timing() is none { return none }
-  Countdown { cutoff: delegate.cutoff() }
+  Countdown { cutoff: delegate.cutoff(), has_warning: delegate.has_warning() }
 }
 
 fn light(delegate: Delegate, is_clock_running: Bool) -> Light {
@@ -292,6 +292,10 @@ fn Row.render(self, now: Millis) -> Text {
   if @until is some(until) { text.add(" until={until}") }
   if @place is some(place) { text.add(" place={place}") }
   text.add(" turns={@turns} used={used} left={@allowance - used}")
-  if @countdown is some(countdown) { text.add(" remaining={countdown.cutoff - used}") }
+  if @countdown is some(countdown) {
+    text.add(" remaining={countdown.cutoff - used}")
+    if countdown.has_warning { text.add(" warning=on") }
+  }
+
   text
 }

@@ -23,8 +23,8 @@ spec fn accounted_until(speaker: Delegate, setup: Setup) -> Int {
   speaker.called_at + own_time + speaker.interjections_taken * setup.interjection
 }
 
-// Moves on to `time`, or to the first moment before it at which someone's time runs out. Stopping
-// there lets the caller record when each microphone closed, however long nobody has asked.
+// Moves on to `time`, or to the first moment before it at which time changes anything but a clock.
+// Stopping there lets the caller record when each change happened, however long nobody has asked.
 pub fn Chamber.step_toward(edit self, time: Millis) {
   require @now < time
   claim old @now < @now <= time
@@ -79,7 +79,7 @@ pub fn Chamber.step_toward(edit self, time: Millis) {
   end_lapsed_interjections(edit @delegates)
 }
 
-// Returns how long it is until someone's time runs out, or `limit` if that's sooner.
+// Returns how long it is until time changes anything but a clock, or `limit` if that's sooner.
 fn Chamber.time_until_change(self, limit: Millis) -> Millis {
   claim result <= limit and (result > 0 or limit == 0)
   claim every i, delegate in @delegates {
@@ -92,7 +92,7 @@ fn Chamber.time_until_change(self, limit: Millis) -> Millis {
 
   var soonest = limit
   for index, delegate in @delegates {
-    if @is_clock_running(index) { soonest = min(soonest, delegate.cutoff() - delegate.used) }
+    if @is_clock_running(index) { soonest = min(soonest, delegate.time_until_change()) }
     if delegate.role is :interjecting(_, until) { soonest = min(soonest, until - @now) }
   }
 

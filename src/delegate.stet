@@ -64,6 +64,17 @@ pub fn Delegate.cutoff(self) -> Millis {
   min(@used_when_called + timing.limit, @allowance)
 }
 
+pub fn Delegate.has_warning(self) -> Bool {
+  @current_timing() is some(timing) and @cutoff() - @used <= timing.warn
+}
+
+// Returns how long a speaker's clock can run before their warning comes on or their speech ends.
+pub fn Delegate.time_until_change(self) -> Millis {
+  remaining = @cutoff() - @used
+  timing = @timing else return remaining
+  if remaining > timing.warn { remaining - timing.warn } else { remaining }
+}
+
 // Whether the chair could call them now. A delegate whose card is out keeps their place, but has no
 // microphone to speak into.
 pub fn Delegate.is_ready(self) -> Bool { @ticket is not none and @desk is not none }

@@ -151,7 +151,11 @@ pub fn Model.status(self) -> List<Text> {
     line.add(" light={@light(card)}")
     if @queue_of(person.side).find(card) is some(ahead) { line.add(" place={ahead + 1}") }
     line.add(" turns={person.turns} used={person.used * 1000} left={person.left * 1000}")
-    if @remaining(card) is some(seconds) { line.add(" remaining={seconds * 1000}") }
+    if @remaining(card) is some(seconds) {
+      line.add(" remaining={seconds * 1000}")
+      if seconds <= @timers[card].warn { line.add(" warning=on") }
+    }
+
     lines.push(line)
   }
 

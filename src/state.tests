@@ -530,6 +530,54 @@ test "extending an allowance never adds to a limit" {
   expect state.show("ana", "left remaining") == "63000 4000"
 }
 
+// Returns the time of each of a card's events since its first call, and its line from `light` on.
+fn State.story(edit self, card: Str) -> List<Text> {
+  reply = @say("since 0")
+  reply.lines()
+    .map(event => event.words().list())
+    .filter(words => words.get(3) == card and words[2] == "card" and not words.has("turns=0"))
+    .map(words => "{words[1]} {words[6..].join(" ")}")
+}
+
+test "the warning and the end of a speech are dated to the millisecond, though nobody asked" {
+  var state = with_four_seated(default_hall)
+  state.play("timing 4 1 0; speak 1")
+  state.wait(137ms)
+  state.play("next")
+  state.wait(5s)
+  expect state.say("since 11").lines()[1..] == [
+    "12 137 next - limit=4000 warn=1000 protect=0",
+    "13 137 card ana side=government desk=1 light=speaking turns=1 used=0 left=180000 remaining=4000",
+    "14 3137 card ana side=government desk=1 light=speaking turns=1 used=3000 left=177000 remaining=1000 warning=on",
+    "15 4137 card ana side=government desk=1 light=off turns=1 used=4000 left=176000",
+  ]
+  state.play("speak 1")
+}
+
+test "an interjection puts off the warning and the end" {
+  var state = with_timed_speech("3 1 0", Setup { ..default_hall, interjection: 2000 })
+  state.wait(1s)
+  state.play("interject 2; accept 1")
+  state.wait(1999ms)
+  expect state.show("ana", "light remaining") == "paused 2000"
+  state.wait(1h)
+  expect state.story("ana") == [
+    "0 light=speaking turns=1 used=0 left=180000 remaining=3000",
+    "1000 light=paused turns=1 used=1000 left=179000 remaining=2000",
+    "3000 light=speaking turns=1 used=1000 left=179000 remaining=2000",
+    "4000 light=speaking turns=1 used=2000 left=178000 remaining=1000 warning=on",
+    "5000 light=off turns=1 used=3000 left=177000",
+  ]
+}
+
+test "a paused speaker keeps their warning, and it goes out with their speech" {
+  var state = with_timed_speech("3 3 0")
+  state.play("interject 2; accept 1")
+  expect state.show("ana", "light remaining warning") == "paused 3000 on"
+  state.play(each("stop 1", "remove 1", "reset"))
+  expect state.show("ana", "light remaining warning") == "off - -"
+}
+
 // ## A new debate
 
 test "a reset clears the floor, the queue and the clocks, and leaves the cards and the chair" {
@@ -623,14 +671,19 @@ fn Follower.new() -> Follower {
   Follower { lines: Map.of_pairs([("chair", (0, "chair off")), ("next", (0, "next -"))]) }
 }
 
-fn Follower.catch_up(edit self, edit state: State) {
+// Applies the events that are dated `until` or earlier.
+fn Follower.catch_up(edit self, edit state: State, until: Int) {
   reply = state.say("since {@seen}")
   for event in reply.lines()[1..] {
     words = event.words().list()
+    time = whole(words[1])
+    if time > until { return }
     @seen += 1
     expect words[0] == "{@seen}"
     subject = if words[2] == "card" { words[3] } else { words[2] }
-    @lines[subject] = (whole(words[1]), words[2..].join(" "))
+    line = words[2..].join(" ")
+    expect not @status(time).has(line)  // An event always brings news.
+    @lines[subject] = (time, line)
   }
 }
 
@@ -696,7 +749,13 @@ fn play_random_debate(
     if rng.below(12) == 0 {
       seconds = 1 + rng.below(6)
       state.wait(1s * seconds)
-      for _ in 0..seconds { plain.tick() }
+
+      // Nobody asked during the wait, but its events say what a poll at each second would have.
+      for _ in 0..seconds {
+        plain.tick()
+        follower.catch_up(edit state, plain.seconds * 1000)
+        expect follower.status(plain.seconds * 1000) == plain.status()
+      }
     } else {
       command = random_command(edit rng)
       reply = state.say(command)
@@ -705,7 +764,7 @@ fn play_random_debate(
     }
 
     expect state.say("status").lines()[1..].join("\n") == plain.status().join("\n")
-    follower.catch_up(edit state)
+    follower.catch_up(edit state, state.chamber.now)
     expect follower.status(state.chamber.now) == plain.status()
 
     // A console that joined now would follow on from this number.
