@@ -11,7 +11,7 @@ pub type Light = off | waiting | speaking | paused | offering | interjecting
 pub type Stopwatch = stopped(used: Millis) | running(zero_at: Int)
 
 // A timed speech's end is given as a reading of the speaker's stopwatch, which time doesn't change.
-pub data Countdown { cutoff: Millis, has_warning: Bool }
+pub data Countdown { cutoff: Millis, has_warning: Bool, is_protected: Bool }
 
 pub data Row {
   card: Card,
@@ -253,7 +253,11 @@ fn row(chamber: Chamber, index: Size, place: Size?) -> Row {
 
 fn countdown(delegate: Delegate) -> Countdown? {
   if delegate.current_timing() is none { return none }
-  Countdown { cutoff: delegate.cutoff(), has_warning: delegate.has_warning() }
+  Countdown {
+    cutoff: delegate.cutoff(),
+    has_warning: delegate.has_warning(),
+    is_protected: delegate.is_protected(),
+  }
 }
 
 fn light(delegate: Delegate, is_clock_running: Bool) -> Light {
@@ -295,6 +299,7 @@ fn Row.render(self, now: Millis) -> Text {
   if @countdown is some(countdown) {
     text.add(" remaining={countdown.cutoff - used}")
     if countdown.has_warning { text.add(" warning=on") }
+    if countdown.is_protected { text.add(" protected=on") }
   }
 
   text

@@ -44,6 +44,7 @@ pub type Refusal =
   | no_speaker
   | no_offer
   | which_desk
+  | protected_time
 
 pub type Chamber {
   pub readonly setup: Setup,

@@ -68,11 +68,24 @@ pub fn Delegate.has_warning(self) -> Bool {
   @current_timing() is some(timing) and @cutoff() - @used <= timing.warn
 }
 
-// Returns how long a speaker's clock can run before their warning comes on or their speech ends.
+pub fn Delegate.is_protected(self) -> Bool {
+  timing = @current_timing() else return false
+  @used - @used_when_called < timing.protect or @cutoff() - @used <= timing.protect
+}
+
+pub fn Delegate.takes_interjections(self) -> Bool { @role is :speaking and not @is_protected() }
+
+// Returns how long a speaker's clock can run before their speech ends, or their warning or their
+// protection may change.
 pub fn Delegate.time_until_change(self) -> Millis {
   remaining = @cutoff() - @used
   timing = @timing else return remaining
-  if remaining > timing.warn { remaining - timing.warn } else { remaining }
+  spoken = @used - @used_when_called
+  var soonest = remaining
+  if spoken < timing.protect { soonest = min(soonest, timing.protect - spoken) }
+  if remaining > timing.protect { soonest = min(soonest, remaining - timing.protect) }
+  if remaining > timing.warn { soonest = min(soonest, remaining - timing.warn) }
+  soonest
 }
 
 // Whether the chair could call them now. A delegate whose card is out keeps their place, but has no

@@ -30,6 +30,7 @@ pub fn Chamber.offer_interjection(edit self, desk: Int, speaker_desk: Int?) {
   }
 
   speaker = @choose(:speaking, speaker_desk) else fail Refusal.no_speaker
+  if @delegates[speaker].is_protected() { fail Refusal.protected_time }
   @delegates[occupant].role = :offering(speaker)
 }
 
@@ -136,7 +137,7 @@ fn Chamber.choose(self, role: Role, desk: Int?) -> Size? {
   @delegates.find_where(delegate => delegate.role == role)
 }
 
-// Ends the offers and interjections whose speakers no longer have the floor.
+// Ends the offers and interjections whose speakers no longer have the floor, or are now protected.
 fn end_lapsed_interjections(edit delegates: List<Delegate>) {
   proved require every delegate in delegates {
     if delegate.addressee() is some(to) { to < delegates.size }
@@ -152,7 +153,7 @@ fn end_lapsed_interjections(edit delegates: List<Delegate>) {
   }
 
   for index in 0..delegates.size {
-    if delegates[index].addressee() is some(to) and delegates[to].role is not :speaking {
+    if delegates[index].addressee() is some(to) and not delegates[to].takes_interjections() {
       delegates[index].role = :listening
     }
   }

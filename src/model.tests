@@ -44,6 +44,9 @@ pub fn Model.tick(edit self) {
   for card in @interjections.keys() { @interjections[card].left -= 1 }
 
   @interjections.retain((_, interjection) => interjection.left > 0)
+  for card in @offers.keys() {
+    if @is_protected(@offers[card]) { @offers.swap_remove(card) }
+  }
 }
 
 // Returns false if the command is refused.
@@ -120,7 +123,9 @@ fn Model.press(edit self, button: Str, desk: Int, other_desk: Int?) -> Bool {
     }
     "interject" => {
       if is_busy { return false }
-      @offers[card] = @pick(@floor, other_desk) else return false
+      speaker = @pick(@floor, other_desk) else return false
+      if @is_protected(speaker) { return false }
+      @offers[card] = speaker
     }
     "accept" => {
       offerer = @pick(offerers, other_desk) else return false
@@ -154,6 +159,7 @@ pub fn Model.status(self) -> List<Text> {
     if @remaining(card) is some(seconds) {
       line.add(" remaining={seconds * 1000}")
       if seconds <= @timers[card].warn { line.add(" warning=on") }
+      if @is_protected(card) { line.add(" protected=on") }
     }
 
     lines.push(line)
@@ -165,6 +171,11 @@ pub fn Model.status(self) -> List<Text> {
 fn Model.remaining(self, card: Text) -> Int? {
   timer = try @timers.get(card)
   min(timer.limit - timer.spoken, @people[card].left)
+}
+
+fn Model.is_protected(self, card: Text) -> Bool {
+  timer = @timers.get(card) else return false
+  timer.spoken < timer.protect or (@remaining(card) is some(seconds) and seconds <= timer.protect)
 }
 
 fn Model.light(self, card: Text) -> Text {

@@ -578,6 +578,84 @@ test "a paused speaker keeps their warning, and it goes out with their speech" {
   expect state.show("ana", "light remaining warning") == "off - -"
 }
 
+test "both ends of a speech are protected, and an offer lapses but keeps its place in the queue" {
+  var state = with_timed_speech("6 0 2")
+  state.play("speak 2")
+  expect state.say("interject 2") == "error protected_time"
+  state.wait(3s)
+  state.play("interject 2")
+  state.wait(2s)
+  expect state.show("bo", "light place") == "waiting 1"
+  expect state.say("accept 1") == "error no_offer"
+  expect state.say("interject 3") == "error protected_time"
+
+  state.wait(2s)
+  expect state.story("ana") == [
+    "0 light=speaking turns=1 used=0 left=180000 remaining=6000 protected=on",
+    "2000 light=speaking turns=1 used=2000 left=178000 remaining=4000",
+    "4000 light=speaking turns=1 used=4000 left=176000 remaining=2000 protected=on",
+    "6000 light=off turns=1 used=6000 left=174000",
+  ]
+  expect state.say("since 0")
+    .contains(" 4000 card bo side=government desk=2 light=waiting place=1 ")
+}
+
+test "protection ends and begins again on the very millisecond" {
+  var state = with_timed_speech("6 0 2")
+  state.wait(1999ms)
+  expect state.say("interject 2") == "error protected_time"
+  state.wait(1ms)
+  state.play("interject 2; interject 3")
+  state.wait(1999ms)
+  expect state.lights("bo cy") == "offering offering"
+  state.wait(1ms)
+  expect state.lights("bo cy") == "off off"
+}
+
+test "an interjection that's accepted just before protected time runs its course" {
+  var state = with_timed_speech("6 0 2")
+  state.wait(3999ms)
+  state.play("interject 2; accept 1; interject 3")
+  state.wait(15s)
+  expect state.lights("ana bo cy") == "speaking off offering"
+  expect state.story("ana").last()
+    == "18999 light=speaking turns=1 used=3999 left=176001 remaining=2001"
+  state.wait(1ms)
+  expect state.lights("ana bo cy") == "speaking off off"
+}
+
+test "a short speech is protected throughout" {
+  var state = with_timed_speech("{each(4, 60)} 0 2", Setup { ..default_hall, allowance: 4000 })
+  state.wait(5s)
+  expect state.story("ana") == [
+    "0 light=speaking turns=1 used=0 left=4000 remaining=4000 protected=on",
+    "4000 light=off turns=1 used=4000 left=0",
+  ]
+}
+
+test "a speech can begin with both lights on" {
+  var state = with_four_seated(default_hall)
+  state.play("timing 5 5 5; reset; speak 1; next")
+  expect state.story("ana")
+    == ["0 light=speaking turns=1 used=0 left=180000 remaining=5000 warning=on protected=on"]
+}
+
+test "a protected speaker counts towards which_desk, and any other refusal comes first" {
+  var state = with_timed_speech("60 10 5")
+  state.play("timing off; speak 3")
+  expect state.say("next") == "ok cy"
+  expect state.line("next") == "next -"
+  expect state.show("ana", "remaining protected") == "60000 on"
+  expect state.show("cy", "remaining protected") == "- -"
+
+  expect state.say("interject 2") == "error which_desk"
+  expect state.say("interject 2 1") == "error protected_time"
+  expect state.say("interject 3 1") == "error already_speaking"
+  expect state.say("interject 5 1") == "error no_card"
+  state.play("interject 2 3")
+  expect state.say("interject 2 1") == "error already_offering"
+}
+
 // ## A new debate
 
 test "a reset clears the floor, the queue and the clocks, and leaves the cards and the chair" {
