@@ -45,6 +45,7 @@ pub type Refusal =
   | no_offer
   | which_desk
   | protected_time
+  | not_timed
 
 pub type Chamber {
   pub readonly setup: Setup,

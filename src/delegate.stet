@@ -51,6 +51,7 @@ pub data Delegate {
   called_at: ProofOnly<Millis> = proof_only(0),
   used_when_called: Millis = 0,
   timing: Timing? = none,
+  grace: Millis = 0,  // What the chair has added to that speech's limit.
 }
 
 // Returns none unless they're making a timed speech, paused or not.
@@ -61,7 +62,7 @@ pub fn Delegate.current_timing(self) -> Timing? {
 // Returns what their clock will read when time ends their speech.
 pub fn Delegate.cutoff(self) -> Millis {
   timing = @timing else return @allowance
-  min(@used_when_called + timing.limit, @allowance)
+  min(@used_when_called + timing.limit + @grace, @allowance)
 }
 
 pub fn Delegate.has_warning(self) -> Bool {

@@ -55,6 +55,7 @@ pub fn Chamber.call_next(edit self) -> Card {
   speaker.called_at = proof_only(@now)
   speaker.used_when_called = speaker.used
   speaker.timing = @timing
+  speaker.grace = 0
   @side_in_turn = following(speaker.side)
   speaker.card
 }

@@ -201,6 +201,22 @@ test "clients that accept at once can't exceed a speech's interjections" with sc
   })
 }
 
+test "grace from several consoles at once all counts, and the speech ends on time" with scenarios {
+  with_server(() => {
+    expect send("desks", "timing 60 10 5\n") == "ok\n"
+    call_ana("desks")
+    replies =
+      simulate(only: [], () => tasks.map_index(3, i => send("console-{i}", "grace 1 {1 << i}\n")))
+    expect replies == ["ok\n", "ok\n", "ok\n"]
+
+    wait(2m)
+    events = send("console", "since 0\n")
+    expect events.contains(" used=57000 left=123000 remaining=10000 warning=on\n")
+    expect events.contains(" used=62000 left=118000 remaining=5000 warning=on protected=on\n")
+    expect events.ends_with(" light=off turns=1 used=67000 left=113000\n")
+  })
+}
+
 test "clients that act at once get events with no gap or repeat in their numbers" with scenarios {
   with_server(() => {
     _ = simulate(

@@ -70,6 +70,11 @@ pub fn Model.obey(edit self, command: Str) -> Bool {
     ["timing", limit, warn, protect] => {
       @timing = Timer { limit: number(limit), warn: number(warn), protect: number(protect) }
     }
+    ["grace", desk, seconds] => {
+      card = copy (@seats.get(number(desk)) else return false)
+      if not @timers.has(card) { return false }
+      @timers[card].limit += number(seconds)
+    }
     ["next"] => {
       card = @next() else return false
       if not @has_free_channel() { return false }

@@ -16,6 +16,7 @@ pub type Command =
   | next
   | extend(card: Card, extra: Grant)
   | timing(Timing?)
+  | grace(desk: Int, extra: Grant)
   | reset
 
 pub type Request = command(Command) | info | status | since(event: Size)
@@ -42,6 +43,7 @@ pub fn parse(line: [u8]) -> Request {
     "next" => without_arguments(arguments, :command(:next))
     "extend" => parse_extend(arguments)
     "timing" => parse_timing(arguments)
+    "grace" => parse_grace(arguments)
     "reset" => without_arguments(arguments, :command(:reset))
     "info" => without_arguments(arguments, :info)
     "status" => without_arguments(arguments, :status)
@@ -87,6 +89,11 @@ fn parse_timing(arguments: [Str]) -> Request? {
   protect = try parse_seconds(protect_word)
   if warn > limit or protect > limit { return none }
   :command(:timing(Timing { limit, warn, protect }))
+}
+
+fn parse_grace(arguments: [Str]) -> Request? {
+  [desk, seconds] = arguments else return none
+  :command(:grace(try parse_number(desk), try Grant.of(try parse_seconds(seconds))))
 }
 
 fn parse_since(arguments: [Str]) -> Request? {

@@ -27,6 +27,11 @@ test "a command's arguments are checked" {
     "timing 5 -1 0",
     "timing 1.5 0 0",
     "timing 5 0 72057594037927936",
+    "grace 1",
+    "grace 1 0",
+    "grace 1 86401",
+    "grace ana 5",
+    "grace 1 5 5",
     "interject",
     "accept 1 bo",
     "decline 1 2 3",

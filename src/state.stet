@@ -156,6 +156,7 @@ fn run(edit chamber: Chamber, command: Command) -> Text {
     :next => return "ok {chamber.call_next()}\n"
     :extend(card, extra) => chamber.extend_allowance(card, extra)
     :timing(timing) => chamber.set_timing(timing)
+    :grace(desk, extra) => chamber.give_grace(desk, extra)
     :reset => chamber.reset()
   }
 

@@ -656,6 +656,81 @@ test "a protected speaker counts towards which_desk, and any other refusal comes
   expect state.say("interject 2 1") == "error already_offering"
 }
 
+test "grace makes no event while the allowance is what ends the speech" {
+  var state = with_timed_speech("5 1 0", Setup { ..default_hall, allowance: 2000 })
+  state.wait(1500ms)
+  seen = state.feed.journal.latest
+  state.play("grace 1 10")
+  expect state.feed.journal.latest == seen
+
+  state.play("extend ana 2")
+  state.wait(1h)
+  expect state.story("ana") == [
+    "0 light=speaking turns=1 used=0 left=2000 remaining=2000",
+    "1000 light=speaking turns=1 used=1000 left=1000 remaining=1000 warning=on",
+    "1500 light=speaking turns=1 used=1500 left=2500 remaining=2500",
+    "3000 light=speaking turns=1 used=3000 left=1000 remaining=1000 warning=on",
+    "4000 light=off turns=1 used=4000 left=0",
+  ]
+}
+
+test "grace puts off the warning and the protection, but brings back no offer" {
+  var state = with_timed_speech("3 1 1")
+  state.wait(1500ms)
+  state.play("interject 2")
+  state.wait(1s)
+  expect state.lights("bo") == "off"
+  state.play("extend ana 60; grace 1 2")
+  expect state.lights("bo") == "off"
+  state.play("interject 2")
+  state.wait(3s)
+
+  state.play("speak 1; next")
+  expect state.story("ana") == [
+    "0 light=speaking turns=1 used=0 left=180000 remaining=3000 protected=on",
+    "1000 light=speaking turns=1 used=1000 left=179000 remaining=2000",
+    "2000 light=speaking turns=1 used=2000 left=178000 remaining=1000 warning=on protected=on",
+    "2500 light=speaking turns=1 used=2500 left=237500 remaining=500 warning=on protected=on",
+    "2500 light=speaking turns=1 used=2500 left=237500 remaining=2500",
+    "4000 light=speaking turns=1 used=4000 left=236000 remaining=1000 warning=on protected=on",
+    "5000 light=off turns=1 used=5000 left=235000",
+    "5500 light=waiting place=1 turns=1 used=5000 left=235000",
+    "5500 light=speaking turns=2 used=5000 left=235000 remaining=3000 protected=on",
+  ]
+}
+
+test "grace reaches a paused speech, adds up, and gives no more allowance or interjections" {
+  var state = with_timed_speech("3 3 0", Setup { ..default_hall, max_interjections: 1 })
+  state.play("interject 2; accept 1; grace 1 1; grace 1 2")
+  expect state.show("ana", "light left remaining warning") == "paused 180000 6000 -"
+  expect state.say("grace 2 5") == "error not_speaking"
+
+  state.play("stop 2; interject 2; grace 1 86400")
+  expect state.say("accept 1") == "error too_many_interjections"
+  expect state.show("ana", "left remaining") == "180000 180000"
+}
+
+test "grace doesn't lift the protection at the start of a speech" {
+  var state = with_timed_speech("5 0 5")
+  state.play("grace 1 60")
+  state.wait(4999ms)
+  expect state.say("interject 2") == "error protected_time"
+  state.wait(1ms)
+  state.play("interject 2")
+}
+
+test "grace is only for a timed speech that's going on" {
+  var state = with_timed_speech("60 10 5")
+  state.play("timing off; speak 3; next; timing 60 10 5")
+  expect state.say("grace 3 5") == "error not_timed"
+  expect state.say("grace 2 5") == "error not_speaking"
+  expect state.say("grace 5 5") == "error no_card"
+  expect state.say("grace {each(0, 41)} 5") == "error no_such_desk"
+
+  state.wait(60s)
+  expect state.say("grace 1 5") == "error not_speaking"
+}
+
 // ## A new debate
 
 test "a reset clears the floor, the queue and the clocks, and leaves the cards and the chair" {
@@ -713,7 +788,7 @@ test "a long run of events comes in pages" {
 const verbs = """
   issue insert insert insert insert insert insert remove speak speak speak speak speak withdraw
   next next stop stop interject interject interject interject accept accept accept accept accept
-  decline chair extend extend timing
+  decline chair extend extend
   """
 
 fn random_command(edit rng: random.Rng) -> Text {
@@ -729,14 +804,27 @@ fn random_command(edit rng: random.Rng) -> Text {
     "next" => "next"
     "chair" => if rng.below(2) == 0 { "chair on" } else { "chair off" }
     "extend" => "extend {card} {1 + rng.below(5)}"
-    "timing" => random_timing(edit rng)
     "interject" | "accept" | "decline" => "{verb} {desk}{other_desk}"
     else => "{verb} {desk}"
   }
 }
 
+// Timed speeches are short and partly protected, so commands for random desks would seldom
+// interrupt one. Some of these are aimed at a speaker.
+fn random_timed_command(edit rng: random.Rng, delegates: [Delegate]) -> Text {
+  speakers = delegates.filter(each => each.role is :speaking).filter_map(each => each.desk)
+  speaker = rng.choice(speakers) else 1
+  match rng.below(40) {
+    0 => random_timing(edit rng)
+    1 => "grace {speaker} {1 + rng.below(3)}"
+    2..=5 => "interject {1 + rng.below(model.desks)} {speaker}"
+    6..=7 => "accept {speaker}"
+    else => random_command(edit rng)
+  }
+}
+
 fn random_timing(edit rng: random.Rng) -> Text {
-  if rng.below(2) == 0 { return "timing off" }
+  if rng.below(4) == 0 { return "timing off" }
   limit = 1 + rng.below(10)
   longest_protection = if rng.below(4) == 0 { limit } else { limit / 3 }
   "timing {limit} {rng.below(limit + 1)} {rng.below(longest_protection + 1)}"
@@ -786,18 +874,20 @@ fn Follower.status(self, now: Int) -> List<Text> {
 fn whole(word: Str) -> Int { word.to_int() else panic("{word} isn't a number") }
 
 test "the status, a plain model and a console that follows events all agree" (seed: u64) {
-  _ = play_random_debate(seed, each(2..=5), each(0, 1, 3))
+  _ = play_random_debate(seed, each(2..=5), each(0, 1, 3), each(false, true))
 }
 
 test "random debates get far enough to meet every refusal that a small hall can give" {
+  is_timed = each(false, true)
   var refusals = Set<Text>()
   for seed in 0..20 {
-    refusals.add_all(play_random_debate(u64(seed), 4, 3))
-    refusals.add_all(play_random_debate(u64(seed), 4, 1))
+    refusals.add_all(play_random_debate(u64(seed), 4, 3, is_timed))
+    refusals.add_all(play_random_debate(u64(seed), 4, 1, is_timed))
   }
 
   missed = chamber.Refusal.all.filter(refusal => not refusals.has("error {refusal.name}"))
-  expect missed == [:too_many_cards]
+  expect missed
+    == if is_timed { [:too_many_cards] } else { [:too_many_cards, :protected_time, :not_timed] }
 }
 
 // Checks every step against the model, and returns the replies that were refusals.
@@ -805,6 +895,7 @@ fn play_random_debate(
   seed: u64,
   microphones: chamber.MicrophoneCount,
   max_interjections: chamber.InterjectionCount,
+  is_timed: Bool,
 ) -> Set<Text> {
   var refusals = Set<Text>()
   var state = State.new(Setup {
@@ -835,7 +926,12 @@ fn play_random_debate(
         expect follower.status(plain.seconds * 1000) == plain.status()
       }
     } else {
-      command = random_command(edit rng)
+      command = if is_timed {
+        random_timed_command(edit rng, state.chamber.delegates)
+      } else {
+        random_command(edit rng)
+      }
+
       reply = state.say(command)
       expect (command, reply.starts_with("ok")) == (command, plain.obey(command))
       if reply.starts_with("error") { refusals.add(reply) }
