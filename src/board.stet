@@ -1,7 +1,7 @@
 // What a console shows, as a list of lines. A line stays equal while time merely passes.
 import ./chamber {
-  Chamber, count_open_microphones, is_interrupted, is_microphone_open,
-  microphones_keep_to_the_limit,
+  Chamber, count_open_microphones, is_in_protected_time, is_in_warning_time, is_interrupted,
+  is_making_timed_speech, is_microphone_open, microphones_keep_to_the_limit, remaining_time,
 }
 import ./delegate { Card, Delegate, Millis, Side, Timing, is_ahead }
 
@@ -104,9 +104,19 @@ spec fn shows(chamber: Chamber, index: Int, row: Row) -> Bool {
     :interjecting(to, until) => row.to == chamber.delegates[to].card and row.until == until
   }
 
+  has_right_countdown = if row.countdown is some(countdown) {
+    is_making_timed_speech(delegate)
+      and countdown.cutoff - delegate.used == remaining_time(delegate)
+      and countdown.has_warning == is_in_warning_time(delegate)
+      and countdown.is_protected == is_in_protected_time(delegate)
+  } else {
+    not is_making_timed_speech(delegate)
+  }
+
   has_right_light
     and has_right_clock
     and has_right_addressee
+    and has_right_countdown
     and is_place_of(chamber.delegates, delegate, row.place)
     and row.card == delegate.card
     and row.side == delegate.side

@@ -182,6 +182,52 @@ pub type Chamber {
     }
   }
 
+  // **Timed speeches.** A speech takes the timing in force when it starts, and keeps it.
+  claim every method {
+    every i, delegate in @delegates {
+      if delegate.role is :speaking {
+        i < old @delegates.size
+          and delegate.timing
+            == if old @delegates[i].role is :speaking { old @delegates[i].timing } else { @timing }
+      }
+    }
+  }
+
+  // It begins with no grace, and only the chair gives it any.
+  claim every method except [give_grace] {
+    every i, delegate in @delegates {
+      if delegate.role is :speaking {
+        i < old @delegates.size
+          and delegate.grace
+            == if old @delegates[i].role is :speaking { old @delegates[i].grace } else { 0 }
+      }
+    }
+  }
+
+  // Whoever has the floor has some time remaining.
+  claim every delegate in @delegates {
+    if delegate.role is :speaking { spoken_time(delegate) >= 0 and remaining_time(delegate) > 0 }
+  }
+
+  // Their microphone is never open for longer than the limit plus any grace, up to and including
+  // the moment when it closes.
+  claim every method {
+    every i, was in old @delegates {
+      if was.role is :speaking
+          and was.timing is some(timing)
+          and is_microphone_open(old @delegates, i) {
+        spoken_time(was) + (@now - old @now) <= timing.limit + was.grace
+      }
+    }
+  }
+
+  // Nobody is offering or interjecting to a speaker in protected time.
+  claim every delegate in @delegates {
+    if delegate.role is :offering(to) | :interjecting(to, _) {
+      to < @delegates.size and not is_in_protected_time(@delegates[to])
+    }
+  }
+
   // **Interjections.** None outlasts its speech, or its time limit.
   claim every delegate in @delegates {
     if delegate.addressee() is some(to) {

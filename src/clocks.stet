@@ -45,10 +45,19 @@ pub fn Chamber.step_toward(edit self, time: Millis) {
     }
   }
 
-  // Time takes the floor only from those who have none left.
+  // Time takes the floor only from those who have none remaining.
   claim every i, was in old @delegates {
     (@delegates[i].role is :speaking)
-      == (was.role is :speaking and @delegates[i].used < was.allowance)
+      == (was.role is :speaking and remaining_time(@delegates[i]) != 0)
+  }
+
+  // No step goes past a moment when a warning or protection begins or ends, so each is published
+  // with its own time, and no offer outlives the start of protection.
+  claim every i, was in old @delegates {
+    every used in was.used..@delegates[i].used {
+      is_in_warning_time(Delegate { ..was, used }) == is_in_warning_time(was)
+        and is_in_protected_time(Delegate { ..was, used }) == is_in_protected_time(was)
+    }
   }
 
   // **Speeches.** Even one that ends in this step hasn't overrun.
@@ -66,10 +75,11 @@ pub fn Chamber.step_toward(edit self, time: Millis) {
     if was.role is :interjecting(_, until) { @now <= until }
   }
 
-  // An offer stands for as long as its speech goes on.
+  // An offer stands for as long as its speech goes on unprotected, and then it lapses.
   claim every i, was in old @delegates {
-    if was.role is :offering(to) and @delegates[to].role is :speaking {
-      @delegates[i].role == was.role
+    if was.role is :offering(to) {
+      is_standing = @delegates[to].role is :speaking and not is_in_protected_time(@delegates[to])
+      @delegates[i].role == if is_standing { was.role } else { :listening }
     }
   }
 
@@ -83,7 +93,9 @@ pub fn Chamber.step_toward(edit self, time: Millis) {
 fn Chamber.time_until_change(self, limit: Millis) -> Millis {
   claim result <= limit and (result > 0 or limit == 0)
   claim every i, delegate in @delegates {
-    if @is_clock_running(i) { delegate.used + result <= delegate.allowance }
+    if @is_clock_running(i) {
+      delegate.used + result <= delegate.allowance and result <= delegate.time_until_change()
+    }
   }
 
   claim every delegate in @delegates {

@@ -4,11 +4,12 @@ part of chamber
 
 // The speaker's desk can be left out if there's only one speaker.
 pub fn Chamber.offer_interjection(edit self, desk: Int, speaker_desk: Int?) {
-  // Any listener at a desk can make an offer to any speaker.
+  // Any listener at a desk can make an offer to any speaker who isn't in protected time.
   claim succeeds
     == ((old @delegates).any(was => was.desk == desk and was.role is :listening)
       and any speaker in 0..@delegates.size {
         is_meant(old @delegates, speaker, :speaking, speaker_desk)
+          and not is_in_protected_time(old @delegates[speaker])
       })
 
   claim if succeeds {
@@ -145,7 +146,8 @@ fn end_lapsed_interjections(edit delegates: List<Delegate>) {
 
   claim delegates.size == old delegates.size
   claim every i, was in old delegates {
-    if was.addressee() is some(to) and old delegates[to].role is not :speaking {
+    if was.addressee() is some(to)
+        and (old delegates[to].role is not :speaking or is_in_protected_time(old delegates[to])) {
       delegates[i] == Delegate { ..was, role: :listening }
     } else {
       delegates[i] == was
