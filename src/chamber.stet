@@ -9,7 +9,7 @@ pub const max_cards = 1000
 pub type DeskCount = Int where 1 <= it <= max_cards
 
 // The chair has one of them, so a debate needs at least two. Catching up on the clocks takes longer
-// with each speech and interjection, and with 64 channels it still takes only about 20 ms.
+// with each speech and interjection. With 64 channels that's about 20 ms, or 50 if they're timed.
 pub type MicrophoneCount = Int where 2 <= it <= 64
 
 pub type InterjectionCount = Int where 0 <= it <= 100

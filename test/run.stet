@@ -79,6 +79,58 @@ fn interrupt_every_speaker(edit console: Connection) {
   check(refusal == ["error too_many_interjections"], "an interjection too many")
 }
 
+// Every channel has a timed speech on it, and nobody asks again until they've all run their course.
+fn time_every_speaker(edit console: Connection) {
+  order(edit console, "reset")
+  order(edit console, "timing 4 2 1")
+  for desk in 1..microphones {
+    order(edit console, "extend {card(desk)} 86400")
+    order(edit console, "speak {desk}")
+  }
+
+  seen = field(ask(edit console, "status")[0], "event") else panic("no event number")
+  for desk in 1..microphones {
+    check(ask(edit console, "next") == ["ok {card(desk)}"], "the wrong speaker")
+    order(edit console, "grace {desk} 1")
+  }
+
+  _ = tasks.sleep(5.1s)
+  events = events_since(edit console, seen)
+  for desk in 1..microphones {
+    story = events.filter(event => field(event, "desk") == desk and field(event, "turns") == 1)
+    check_timed_speech(story)
+  }
+
+  order(edit console, "timing off")
+}
+
+fn events_since(edit console: Connection, seen: Int) -> List<Text> {
+  var events = List<Text>()
+  loop {
+    page = ask(edit console, "since {seen + events.size}")
+    if page.size == 1 { return events }
+    events.extend(page[1..])
+  }
+}
+
+// The speech had four seconds and one of grace, with a warning of two and protection of one.
+fn check_timed_speech(story: [Text]) {
+  called_at = time_of(story[0])
+  for (elapsed, ending) in [
+    (1000, " remaining=4000"),
+    (3000, " remaining=2000 warning=on"),
+    (4000, " remaining=1000 warning=on protected=on"),
+    (5000, " light=off turns=1 used=5000 left=86396000"),
+  ] {
+    is_told = story.any(event => time_of(event) == called_at + elapsed and event.ends_with(ending))
+    check(is_told, "a timed speech's event is missing or late")
+  }
+}
+
+fn time_of(event: Str) -> Int {
+  event.words().get(1)?.to_int() else panic("an event has no time")
+}
+
 fn run_out_of_time(edit console: Connection) {
   order(edit console, "reset")
   order(edit console, "speak 1")
@@ -116,6 +168,7 @@ fn main() {
   overflow_the_journal(edit console)
   call_from_many_consoles(edit console, port)
   interrupt_every_speaker(edit console)
+  time_every_speaker(edit console)
   run_out_of_time(edit console)
 
   // On Windows, :term is a kill.
