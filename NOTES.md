@@ -1,9 +1,12 @@
 # Notes
 
+## Open questions
+- **May `call` put a repeat speaker ahead of a first-time speaker on their side?** The ticket for `call` lets the chair name anyone who is waiting at a desk, but SPEC.md and rule 3 say that first-time speakers go first, and the ticket doesn't lift that. So here that one call is refused with `first_timer_waiting`, unless another refusal applies. To hear the repeat speaker, the chair has to call that side's first-time speakers first. Allowing it would need an exception in SPEC.md and in rule 3.
+
 ## Rules that must always hold
 1. The chair can always be heard.
 2. No more microphones are open than the limit allows, even at the moment when a speaker resumes.
-3. A first-time speaker who is waiting at a desk goes before every repeat speaker on their side.
+3. A first-time speaker who is waiting at a desk goes before every repeat speaker on their side, whether the chair uses `next` or `call`.
 4. My used time and my place in the queue follow my card to another desk.
 5. My clock runs only while I have the floor, and stands still during an interjection that I accepted.
 6. Nobody's clock runs past their allowance, and their speech ends when it's used up.
@@ -12,13 +15,16 @@
 9. No speech lasts longer than the time that its speaker had left, plus any extensions, plus the permitted number of interjections at full length.
 10. A timed speaker's microphone is never open, in one speech, for longer than its limit plus any grace. Time ends the speech only when its remaining time is zero.
 11. Nobody is offering or interjecting to a speaker in protected time.
+12. A `call` takes nobody else out of the queue, and leaves the others on each side in the same order.
+13. A speech that `call` starts keeps the same rules for time and interjections as one that `next` starts.
 
 ## Other rules
 - A delegate whose card is out keeps their place, and is passed over until it's back. So a repeat speaker can be called while a first-time speaker is walking to another desk.
 - The limit on microphones counts the chair's, and one channel is always kept for it.
 - An allowance is for the whole debate, and a limit is for one speech.
 - `grace` never lifts the protection at the start of a speech, which goes by spoken time alone.
-- Government, opposition and crossbench take turns.
+- Government, opposition and crossbench take turns at `next`. A `call` may be for any side, and the turn then passes to the side that follows it, so a side that was skipped isn't owed a turn.
+- `call` may put a repeat speaker ahead of other repeat speakers, even those who have had fewer turns.
 - There's no sign-in, so any connection may play any desk, or the chair.
 - A full server takes only the chair's switch from a new connection, and closes nobody's to make room once they've sent a request. One that has never sent anything may be closed. A very large burst of clients may delay the chair for as long as README.md says.
 - A speaker's clock keeps running while the chair's microphone is on.
