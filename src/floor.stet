@@ -45,9 +45,23 @@ pub fn Chamber.call_next(edit self) -> Card {
   }
 
   next = @next_speaker() else fail Refusal.nobody_waiting
+  @check_channel()
+  @start_speech(next)
+  @delegates[next].card
+}
+
+fn Chamber.check_channel(self) {
   speeches = @delegates.count(delegate => delegate.role is :speaking)
   if speeches >= @setup.microphones - 1 { fail Refusal.no_channel }
-  edit speaker = @delegates[next]
+}
+
+// Every speech starts here. That ends any offer or interjection of the speaker's.
+fn Chamber.start_speech(edit self, index: Size) {
+  proved require index < @delegates.size and is_waiting_at_desk(@delegates[index])
+  proved require has_free_channel(@delegates, @setup)
+  proved require not would_pass_first_timer(@delegates, @delegates[index])
+
+  edit speaker = @delegates[index]
   speaker.role = :speaking
   speaker.ticket = none
   speaker.turns += 1
@@ -57,16 +71,21 @@ pub fn Chamber.call_next(edit self) -> Card {
   speaker.timing = @timing
   speaker.grace = 0
   @side_in_turn = following(speaker.side)
-  speaker.card
 }
 
-// The claims have these two terms of their own, so that a slip in the code's can't change them too.
+// The claims have these terms of their own, so that a slip in the code's can't change them too.
 spec fn is_waiting_at_desk(delegate: Delegate) -> Bool {
   delegate.ticket is not none and delegate.desk is not none
 }
 
 spec fn has_free_channel(delegates: [Delegate], setup: Setup) -> Bool {
   delegates.count(delegate => delegate.role is :speaking) + 1 < setup.microphones
+}
+
+spec fn would_pass_first_timer(delegates: [Delegate], speaker: Delegate) -> Bool {
+  speaker.turns > 0 and any other in delegates {
+    other.side == speaker.side and other.turns == 0 and is_waiting_at_desk(other)
+  }
 }
 
 // How many other sides may be called before `side`: government, opposition, crossbench, and round.
