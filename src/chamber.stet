@@ -37,6 +37,7 @@ pub type Refusal =
   | not_speaking
   | nobody_waiting
   | no_channel
+  | first_timer_waiting
   | no_time_left
   | already_offering
   | already_interrupted

@@ -50,6 +50,26 @@ pub fn Chamber.call_next(edit self) -> Card {
   @delegates[next].card
 }
 
+// Gives the floor to a delegate who is waiting, beside anyone who already has it. They needn't have
+// asked first, or be on the side whose turn it is, but first-time speakers still go first.
+pub fn Chamber.call_by_name(edit self, card: Card) {
+  holder = @holder_of(card)
+  delegate = @delegates[holder]
+  if delegate.role is :speaking { fail Refusal.already_speaking }
+  if delegate.ticket is none { fail Refusal.not_waiting }
+  if delegate.desk is none { fail Refusal.no_card }
+  @check_channel()
+  if delegate.turns > 0 and @has_first_timer_ready(delegate.side) {
+    fail Refusal.first_timer_waiting
+  }
+
+  @start_speech(holder)
+}
+
+fn Chamber.has_first_timer_ready(self, side: Side) -> Bool {
+  @delegates.any(delegate => delegate.side == side and delegate.turns == 0 and delegate.is_ready())
+}
+
 fn Chamber.check_channel(self) {
   speeches = @delegates.count(delegate => delegate.role is :speaking)
   if speeches >= @setup.microphones - 1 { fail Refusal.no_channel }

@@ -78,12 +78,13 @@ pub fn Model.obey(edit self, command: Str) -> Bool {
     ["next"] => {
       card = @next() else return false
       if not @has_free_channel() { return false }
-      @silence(card)
-      @queue.retain(each => each != card)
-      @floor.push(card)
-      if @timing is some(set) { @timers[card] = set }
-      @people[card].turns += 1
-      @last_side = @people[card].side
+      @give_floor(card)
+    }
+    ["call", card] => {
+      if not @queue.has(card) or @desk_of(card) is none or not @has_free_channel() { return false }
+      seated = @queue_of(@people[card].side).filter(each => @desk_of(each) is not none)
+      if @people[card].turns > 0 and @people[seated[0]].turns == 0 { return false }
+      @give_floor(card)
     }
     ["reset"] => {
       for card in @people.keys() { @people[card] = Person { side: @people[card].side } }
@@ -212,6 +213,15 @@ fn Model.next(self) -> Text? {
 fn Model.pick(self, cards: [Text], desk: Int?) -> Text? {
   matches = cards.filter(card => desk is none or @desk_of(card) == desk)
   if matches.size == 1 { matches[0] } else { none }
+}
+
+fn Model.give_floor(edit self, card: Text) {
+  @silence(card)
+  @queue.retain(each => each != card)
+  @floor.push(card)
+  if @timing is some(set) { @timers[card] = set }
+  @people[card].turns += 1
+  @last_side = @people[card].side
 }
 
 fn Model.silence(edit self, card: Text) {

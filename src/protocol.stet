@@ -14,6 +14,7 @@ pub type Command =
   | stop(desk: Int)
   | chair(is_on: Bool)
   | next
+  | call(card: Card)
   | extend(card: Card, extra: Grant)
   | timing(Timing?)
   | grace(desk: Int, extra: Grant)
@@ -41,6 +42,7 @@ pub fn parse(line: [u8]) -> Request {
     "stop" => parse_desk(arguments, desk => :stop(desk))
     "chair" => parse_chair(arguments)
     "next" => without_arguments(arguments, :command(:next))
+    "call" => parse_call(arguments)
     "extend" => parse_extend(arguments)
     "timing" => parse_timing(arguments)
     "grace" => parse_grace(arguments)
@@ -74,6 +76,11 @@ fn parse_chair(arguments: [Str]) -> Request? {
     ["off"] => :command(:chair(false))
     else => none
   }
+}
+
+fn parse_call(arguments: [Str]) -> Request? {
+  [card] = arguments else return none
+  :command(:call(try Card.of(card)))
 }
 
 fn parse_extend(arguments: [Str]) -> Request? {

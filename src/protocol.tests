@@ -11,6 +11,10 @@ test "a command's arguments are checked" {
     "chair",
     "chair up",
     "next 1",
+    "call",
+    "call ana bo",
+    "call -",
+    "call abcdefghijklmnopqrstuvwxyz0123456",
     "extend ana 0",
     "extend ana 86401",
     "extend ana 72057594037927936",

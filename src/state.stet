@@ -154,6 +154,10 @@ fn run(edit chamber: Chamber, command: Command) -> Text {
     :stop(desk) => chamber.stop(desk)
     :chair(is_on) => chamber.switch_chair(is_on)
     :next => return "ok {chamber.call_next()}\n"
+    :call(card) => {
+      chamber.call_by_name(card)
+      return "ok {card}\n"
+    }
     :extend(card, extra) => chamber.extend_allowance(card, extra)
     :timing(timing) => chamber.set_timing(timing)
     :grace(desk, extra) => chamber.give_grace(desk, extra)

@@ -731,6 +731,130 @@ test "grace is only for a timed speech that's going on" {
   expect state.say("grace 1 5") == "error not_speaking"
 }
 
+// ## Calling by name
+
+// Returns the reply to a command, and checks that it changed nothing and made no event.
+fn State.refusal(edit self, command: Str) -> Text {
+  before = @say("status")
+  reply = @say(command)
+  expect @say("status") == before
+  reply
+}
+
+test "the chair can call a delegate who didn't ask first, and the others keep their places" {
+  var state = with_four_seated(default_hall)
+  state.play("speak 1; speak 2; speak 3")
+  expect state.say("call bo") == "ok bo"
+  expect state.show("bo", "light turns place") == "speaking 1 -"
+  expect state.show("ana", "light place") == "waiting 1"
+  expect state.line("next") == "next cy"
+  expect state.say("next") == "ok cy"
+  expect state.say("next") == "ok ana"
+}
+
+test "a call can be for any side, and the turn passes to the side that follows it" {
+  var state = with_four_seated(default_hall)
+  state.play("speak 1; speak 3; speak 4")
+  expect state.line("next") == "next ana"
+  expect state.say("call cy") == "ok cy"
+  expect state.line("next") == "next di"
+  expect state.say("next") == "ok di"
+  expect state.say("next") == "ok ana"
+}
+
+test "a call is only for a delegate who is waiting at a desk" {
+  var state = with_four_seated(default_hall)
+  expect state.refusal("call zed") == "error no_such_card"
+  expect state.refusal("call ana") == "error not_waiting"
+
+  state.play("speak 1; remove 1")
+  expect state.refusal("call ana") == "error no_card"
+  expect state.show("ana", "place") == "1"
+
+  state.play("insert 5 ana")
+  expect state.say("CALL Ana") == "ok ana"
+  expect state.refusal("CALL Ana") == "error already_speaking"
+}
+
+test "a call needs a free channel" {
+  var state = with_four_seated(Setup { ..default_hall, microphones: 2 })
+  state.play("speak 1; speak 3")
+  expect state.say("call cy") == "ok cy"
+  expect state.refusal("call ana") == "error no_channel"
+  expect state.show("ana", "light place") == "waiting 1"
+
+  state.play("stop 3")
+  expect state.say("call ana") == "ok ana"
+}
+
+test "a speech that a call starts takes the timing in force" {
+  var state = with_four_seated(default_hall)
+  state.play("timing 2 1 0; speak 4")
+  state.wait(137ms)
+  expect state.say("call di") == "ok di"
+  state.wait(1h)
+  expect state.story("di") == [
+    "137 light=speaking turns=1 used=0 left=180000 remaining=2000",
+    "1137 light=speaking turns=1 used=1000 left=179000 remaining=1000 warning=on",
+    "2137 light=off turns=1 used=2000 left=178000",
+  ]
+}
+
+test "a call ends its delegate's interjection or offer" {
+  var state = with_ana_called(default_hall)
+  state.play("speak 3; interject 3")
+  if each(true, false) {
+    state.play("accept 1")
+    expect state.lights("ana") == "paused"
+  }
+
+  expect state.say("call cy") == "ok cy"
+  expect state.lights("ana cy") == "speaking speaking"
+  expect state.show("cy", "to until place") == "- - -"
+}
+
+test "a call can't put a repeat speaker ahead of a first-time speaker at a desk on their side" {
+  var state = with_ana_called(default_hall)
+  state.play("stop 1; speak 1; speak 2; speak 3")
+  expect state.refusal("call ana") == "error first_timer_waiting"
+
+  // Cy is a first-time speaker too, but on another side.
+  state.play(each("call bo", "withdraw 2", "remove 2"))
+  expect state.say("call ana") == "ok ana"
+}
+
+test "a call can put a repeat speaker ahead of one who has had fewer turns" {
+  var state = with_ana_called(default_hall)
+  state.play("stop 1; speak 1; next; stop 1; speak 2; next; stop 2; speak 2; speak 1")
+  expect state.show("ana", "turns place") == "2 2"
+  expect state.say("call ana") == "ok ana"
+  expect state.show("bo", "turns place") == "1 1"
+}
+
+test "a refused call gives the first reason that applies" {
+  var state = with_ana_called(Setup { ..default_hall, microphones: 2 })
+  state.play("stop 1; speak 1; speak 2; speak 3; call cy; interject 4; accept 3")
+  expect state.refusal("call cy") == "error already_speaking"
+  expect state.refusal("call di") == "error not_waiting"
+  expect state.refusal("call ana") == "error no_channel"
+
+  state.play("remove 1; remove 4")
+  expect state.refusal("call di") == "error not_waiting"
+  expect state.refusal("call ana") == "error no_card"
+}
+
+test "a call begins a new speech, with no grace and no interjections counted" {
+  var state = with_timed_speech("6 0 2", Setup { ..default_hall, max_interjections: 1 })
+  state.wait(2s)
+  state.play("grace 1 60; interject 2; accept 1; stop 1; speak 1; call ana")
+  expect state.show("ana", "turns used remaining") == "2 2000 6000"
+  expect state.say("interject 2") == "error protected_time"
+
+  state.wait(2s)
+  state.play("interject 2; accept 1; stop 2; interject 2")
+  expect state.say("accept 1") == "error too_many_interjections"
+}
+
 // ## A new debate
 
 test "a reset clears the floor, the queue and the clocks, and leaves the cards and the chair" {
@@ -809,6 +933,13 @@ fn random_command(edit rng: random.Rng) -> Text {
   }
 }
 
+// Repeat speakers are seldom waiting, so some calls are aimed at them.
+fn random_call(edit rng: random.Rng, delegates: [Delegate]) -> Text {
+  repeaters = delegates.filter(each => each.ticket is not none and each.turns > 0)
+  if rng.below(2) == 0 and rng.choice(repeaters) is some(chosen) { return "call {chosen.card}" }
+  "call d{rng.below(6)}"
+}
+
 // Timed speeches are short and partly protected, so commands for random desks would seldom
 // interrupt one. Some of these are aimed at a speaker.
 fn random_timed_command(edit rng: random.Rng, delegates: [Delegate]) -> Text {
@@ -877,12 +1008,17 @@ test "the status, a plain model and a console that follows events all agree" (se
   _ = play_random_debate(seed, each(2..=5), each(0, 1, 3), each(false, true))
 }
 
+test "they agree when the chair calls by name too" (seed: u64) {
+  _ = play_random_debate(seed, each(2, 4), each(1, 3), each(false, true), has_calls: true)
+}
+
 test "random debates get far enough to meet every refusal that a small hall can give" {
   is_timed = each(false, true)
   var refusals = Set<Text>()
   for seed in 0..20 {
     refusals.add_all(play_random_debate(u64(seed), 4, 3, is_timed))
     refusals.add_all(play_random_debate(u64(seed), 4, 1, is_timed))
+    refusals.add_all(play_random_debate(u64(seed), 4, 3, is_timed, has_calls: true))
   }
 
   missed = chamber.Refusal.all.filter(refusal => not refusals.has("error {refusal.name}"))
@@ -896,6 +1032,7 @@ fn play_random_debate(
   microphones: chamber.MicrophoneCount,
   max_interjections: chamber.InterjectionCount,
   is_timed: Bool,
+  has_calls: Bool = false,
 ) -> Set<Text> {
   var refusals = Set<Text>()
   var state = State.new(Setup {
@@ -926,7 +1063,9 @@ fn play_random_debate(
         expect follower.status(plain.seconds * 1000) == plain.status()
       }
     } else {
-      command = if is_timed {
+      command = if has_calls and rng.below(10) == 0 {
+        random_call(edit rng, state.chamber.delegates)
+      } else if is_timed {
         random_timed_command(edit rng, state.chamber.delegates)
       } else {
         random_command(edit rng)
