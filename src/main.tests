@@ -181,6 +181,26 @@ test "consoles that call speakers at once can't exceed the limit" with scenarios
   })
 }
 
+test "consoles that call by name at once give one turn each, and keep to the limit" with scenarios {
+  with_server(() => {
+    for desk in 1..=4 {
+      expect send("desks", "issue d{desk} government\ninsert {desk} d{desk}\nspeak {desk}\n")
+        == "ok\nok\nok\n"
+    }
+
+    // Two consoles call each delegate.
+    replies =
+      simulate(only: [], () => tasks.map_index(8, i => send("console-{i}", "call d{1 + i / 2}\n")))
+    expect replies.count(reply => reply.starts_with("ok ")) == 3
+    expect replies.count(reply => reply == "error already_speaking\n") == 3
+    expect replies.count(reply => reply == "error no_channel\n") == 2
+
+    status = send("chair", "status\n")
+    expect status.count("light=speaking turns=1 ") == 3
+    expect status.count("light=waiting place=1 turns=0 ") == 1
+  })
+}
+
 test "clients that accept at once can't exceed a speech's interjections" with scenarios {
   with_server(() => {
     call_ana("desks")

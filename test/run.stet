@@ -131,6 +131,34 @@ fn time_of(event: Str) -> Int {
   event.words().get(1)?.to_int() else panic("an event has no time")
 }
 
+// Everyone is in one queue. The chair fills every channel from its far end, and then its head.
+fn call_by_name_from_a_full_queue(edit console: Connection) {
+  order(edit console, "reset")
+  for desk in 1..=desks {
+    order(edit console, "extend {card(desk)} 600")
+    order(edit console, "speak {desk}")
+  }
+
+  last_waiting = desks - (microphones - 2)
+  for desk in reverse last_waiting + 1..=desks { call(edit console, desk) }
+
+  call(edit console, 1)
+  check(ask(edit console, "call {card(2)}") == ["error no_channel"], "a speech too many")
+
+  order(edit console, "stop 1")
+  order(edit console, "speak 1")
+  refusal = ask(edit console, "call {card(1)}")
+  check(refusal == ["error first_timer_waiting"], "a repeat speaker went first")
+
+  places = ask(edit console, "status").filter_map(line => field(line, "place"))
+  expected = List.filled_by(last_waiting, i => if i == 0 { last_waiting } else { i })
+  check(places == expected, "a call disturbed the queue")
+}
+
+fn call(edit console: Connection, desk: Int) {
+  check(ask(edit console, "call {card(desk)}") == ["ok {card(desk)}"], "a call was refused")
+}
+
 fn run_out_of_time(edit console: Connection) {
   order(edit console, "reset")
   order(edit console, "speak 1")
@@ -169,6 +197,7 @@ fn main() {
   call_from_many_consoles(edit console, port)
   interrupt_every_speaker(edit console)
   time_every_speaker(edit console)
+  call_by_name_from_a_full_queue(edit console)
   run_out_of_time(edit console)
 
   // On Windows, :term is a kill.
