@@ -268,7 +268,7 @@ pub type Chamber {
   }
 
   // **The floor.** Only the chair's call starts a speech.
-  claim every method except [call_next, start_speech] {
+  claim every method except [call_next, call_by_name, start_speech] {
     every i, delegate in @delegates {
       if delegate.role is :speaking {
         i < old @delegates.size and old @delegates[i].role is :speaking
@@ -277,7 +277,15 @@ pub type Chamber {
   }
 
   // A speech or an interjection ends only by these methods, each of which says whose it may end.
-  claim every method except [stop, remove_card, step_toward, call_next, start_speech, reset] {
+  claim every method except [
+    stop,
+    remove_card,
+    step_toward,
+    call_next,
+    call_by_name,
+    start_speech,
+    reset,
+  ] {
     old @delegates.size <= @delegates.size and every i, was in old @delegates {
       if was.role is :speaking | :interjecting(_, _) { @delegates[i].role == was.role }
     }
@@ -298,14 +306,23 @@ pub type Chamber {
   }
 
   // A request stands until it's withdrawn or called, and only the speak button makes one.
-  claim every method except [request_to_speak, withdraw_request, call_next, start_speech, reset] {
+  claim every method except [
+    request_to_speak,
+    withdraw_request,
+    call_next,
+    call_by_name,
+    start_speech,
+    reset,
+  ] {
     old @delegates.size <= @delegates.size and every i, delegate in @delegates {
       delegate.ticket == if i < old @delegates.size { old @delegates[i].ticket } else { none }
     }
   }
 
   // A side keeps its turn until the chair calls someone.
-  claim every method except [call_next, start_speech, reset] { @side_in_turn == old @side_in_turn }
+  claim every method except [call_next, call_by_name, start_speech, reset] {
+    @side_in_turn == old @side_in_turn
+  }
 
   // A card belongs to one delegate.
   claim every i in 0..@delegates.size {

@@ -53,6 +53,37 @@ pub fn Chamber.call_next(edit self) -> Card {
 // Gives the floor to a delegate who is waiting, beside anyone who already has it. They needn't have
 // asked first, or be on the side whose turn it is, but first-time speakers still go first.
 pub fn Chamber.call_by_name(edit self, card: Card) {
+  // A call for someone waiting at a desk is refused only for want of a channel, or to keep a
+  // first-time speaker first.
+  claim succeeds
+    == (has_free_channel(old @delegates, @setup) and any was in old @delegates {
+      was.card == card
+        and is_waiting_at_desk(was)
+        and not would_pass_first_timer(old @delegates, was)
+    })
+
+  // They get the floor and leave the queue, the turn passes to the side after theirs, and nobody
+  // else changes.
+  claim every i, was in old @delegates {
+    if succeeds and was.card == card {
+      @delegates[i].role is :speaking
+        and @delegates[i].ticket is none
+        and @delegates[i].turns == was.turns + 1
+        and calls_until(was.side, @side_in_turn) == 2
+    } else {
+      @delegates[i] == was
+    }
+  }
+
+  // Nobody else loses by it: whoever was waiting still is, ahead of all that they were ahead of.
+  claim every i, was in old @delegates {
+    if was.card != card and was.ticket is not none {
+      @delegates[i].ticket is not none and every j, other in old @delegates {
+        other.card == card or is_ahead(@delegates[i], @delegates[j]) == is_ahead(was, other)
+      }
+    }
+  }
+
   holder = @holder_of(card)
   delegate = @delegates[holder]
   if delegate.role is :speaking { fail Refusal.already_speaking }
