@@ -75,8 +75,8 @@ test "the chair's console may be silent for an hour, and can then come back" wit
   })
 }
 
-// The real handlers and options, but with room for just one connection.
-fn main_with_one_slot() -> u8 {
+// The real handlers and options, but with room for just this many connections.
+fn main_with_slots(slots: Int) -> u8 {
   setup = Setup {
     desks: 9,
     microphones: 3,
@@ -89,7 +89,7 @@ fn main_with_one_slot() -> u8 {
     _ = listener.serve(
       "127.0.0.1",
       8090,
-      listener.Options { ..talk.options, max_connections: 1 },
+      listener.Options { ..talk.options, max_connections: slots },
       _ => {},
       connection => talk.handle_connection(edit connection),
       talk.send_goodbye,
@@ -99,9 +99,21 @@ fn main_with_one_slot() -> u8 {
   0
 }
 
+fn with_slots(slots: Int, scenario: fn()) { scenarios.run(() => main_with_slots(slots), scenario) }
+
+// Opens "console-0" and so on. Each sends a request, and reads its reply.
+fn open_consoles(count: Int) {
+  for i in 0..count { expect send("console-{i}", "info\n").starts_with("ok ") }
+}
+
+// Opens a connection, and sends nothing on it.
+fn connect(connection: Str) { _ = write_bytes(connection, "", 1ms) }
+
+fn chair_line(connection: Str) -> Text { copy send(connection, "status\n").lines()[1] }
+
 // The connection named "console" has the only slot.
 fn with_full_server(scenario: fn()) {
-  scenarios.run(main_with_one_slot, () => {
+  with_slots(1, () => {
     expect send("console", "issue ana government\n") == "ok\n"
     scenario()
   })
@@ -148,12 +160,30 @@ test "a full server doesn't close an idle connection to make room" with scenario
 }
 
 test "a full server may close a connection that has never sent anything" with scenarios {
-  scenarios.run(main_with_one_slot, () => {
+  with_slots(1, () => {
     expect send("silent", "") == ""
     wait(5s)
     expect send("late", "issue ana government\n") == "error server_full\n"
     expect write_bytes("silent", "", 1s).is_closed()
     expect send("later", "issue ana government\n") == "ok\n"
+  })
+}
+
+test "a line is read whole, though another client connects partway through it" with scenarios {
+  (start, rest, reply, light) = each(
+    ("chair on", "\n", "ok\n", "chair on"),
+    ("chair ", "on\n", "ok\n", "chair on"),
+    ("issue ", "chair on\n", "error bad_arguments\n", "chair off"),
+  )
+  with_slots(102, () => {
+    open_consoles(98)
+    for i in 0..3 { connect("silent-{i}") }
+
+    expect write_bytes("chair", start, 50ms).bytes() == ""
+    connect("newcomer")
+    wait(50ms)
+    expect send("chair", rest) == reply
+    expect chair_line("console-0") == light
   })
 }
 
