@@ -187,6 +187,20 @@ test "a line is read whole, though another client connects partway through it" w
   })
 }
 
+test "a full server doesn't close a console that's typing slowly" with scenarios {
+  with_slots(102, () => {
+    open_consoles(102)
+    for letter in "chair".chars {
+      expect write_bytes("console-101", "{letter}", 16s).bytes() == ""
+    }
+
+    connect("newcomer")
+    wait(50ms)
+    expect send("console-101", " on\n") == "ok\n"
+    expect chair_line("console-101") == "chair on"
+  })
+}
+
 test "a card that several clients issue at once is issued once" with scenarios {
   with_server(() => {
     replies = simulate(
