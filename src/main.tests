@@ -201,6 +201,88 @@ test "a full server doesn't close a console that's typing slowly" with scenarios
   })
 }
 
+// Three brief pauses fit in the quarter of a second that a new connection has for its first line.
+table Pause | length: Duration {
+  instant   | 1ms
+  brief     | 75ms
+  long      | 6s
+  very_long | 50s
+}
+
+// A client sends this many more bytes of its line, and pauses. Then another client may connect.
+data Piece { size: Int, pause: Pause, has_newcomer: Bool } where 0 <= size <= 7
+
+// Only the first may be empty, since a minute of silence partway through a line ends a connection.
+type Pieces = List<Piece> where it.size <= 3 and every i in 1..it.size { it[i].size > 0 }
+
+// Sends the line in pieces, the last of which is whatever is left. Returns all that comes back.
+fn send_in_pieces(connection: Str, line: Str, pieces: Pieces) -> Text {
+  var sent = 0, heard = ""
+  for i, piece in pieces {
+    later_pieces = pieces.size - 1 - i
+    end = min(sent + piece.size, line.size - later_pieces)
+    reply = write_bytes(connection, line[sent..end], piece.pause.length)
+    heard.add(reply.bytes().utf8_lossy())
+    if reply.is_closed() { return heard }
+
+    sent = end
+    if piece.has_newcomer { connect("newcomer-{scenarios.now()}") }
+  }
+
+  heard + send(connection, "{line[sent..]}\n")
+}
+
+// Each of these means something else if it loses its start or its end.
+table Line  | text: Str        | reply: Str {
+  switch    | "chair on"       | "ok\n"
+  misissued | "issue chair on" | "error bad_arguments\n"
+  overlong  | "chair on now"   | "error bad_arguments\n"
+  refused   | "stop 41"        | "error no_such_desk\n"
+}
+
+type SilentCount = Int where 0 <= it <= 5
+
+test "a first line is taken whole or not at all, however it arrives and whoever else connects" (
+  line: Line,
+  pieces: Pieces,
+  silent: SilentCount,
+  has_place: Bool,
+) with scenarios {
+  with_slots(if has_place { 2 + silent } else { 1 }, () => {
+    open_consoles(1)
+    for i in 0..silent { connect("silent-{i}") }
+
+    heard = send_in_pieces("client", line.text, pieces)
+    is_prompt = pieces.all(piece => piece.pause is :instant | :brief)
+    has_begun_at_once = pieces.is_empty() or pieces[0].size > 0
+    if has_place and has_begun_at_once {
+      expect heard == line.reply
+    } else if line is :switch and is_prompt {
+      expect heard.starts_with("ok\n")
+    } else if has_place {
+      expect heard == line.reply or heard == "error server_full\n"
+    } else {
+      expect heard == "error server_full\n"
+    }
+
+    expect chair_line("console-0") == if heard.starts_with("ok") { "chair on" } else { "chair off" }
+  })
+}
+
+type Typing = List<(Line, Pieces)> where it.size <= 4
+
+test "a console keeps its place and gets every reply, however it types and whoever else connects" (
+  typing: Typing,
+) with scenarios {
+  with_full_server(() => {
+    for (line, pieces) in typing {
+      expect send_in_pieces("console", line.text, pieces) == line.reply
+    }
+
+    expect send("console", "chair on\n") == "ok\n"
+  })
+}
+
 test "a card that several clients issue at once is issued once" with scenarios {
   with_server(() => {
     replies = simulate(
