@@ -6,6 +6,7 @@ import ./protocol
 import ./state
 
 const max_line_size = 256
+const server_full = "error server_full\n"
 
 // How long a client that's being turned away has to send the chair's switch. It's short, since the
 // listener turns away only some at a time, and the chair may be behind silent ones.
@@ -27,6 +28,21 @@ pub const options: listener.Options = listener.Options {
 }
 
 pub fn handle_connection(edit connection: listener.Connection) {
+  wait_for_first_byte(edit connection)
+
+  // A read can still fail with :full if memory is short. send_goodbye mustn't get that, since it
+  // would take the rest of a line for a whole one.
+  answer_requests(edit connection) catch :full { connection.send(server_full) }
+}
+
+// The listener may close a connection to make room, but only until its client begins to speak.
+fn wait_for_first_byte(edit connection: listener.Connection) {
+  connection.mark_idle()
+  _ = connection.peek(1)
+  connection.evict_when_full = :never
+}
+
+fn answer_requests(edit connection: listener.Connection) {
   loop {
     connection.mark_idle()  // A shutdown doesn't wait for a connection that is between requests.
     line = connection.read_line(max_line_size)
@@ -49,7 +65,7 @@ pub fn send_goodbye(socket: net.Conn, reason: listener.EndReason) {
   match reason {
     :full => {
       hear_the_chair(socket)
-      _ = Net.write(socket, "error server_full\n")
+      _ = Net.write(socket, server_full)
     }
     :too_long => _ = Net.write(socket, "error line_too_long\n")
     :draining | :idle | :stopped(_) | :closed | :aborted => {}
