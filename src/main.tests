@@ -12,6 +12,13 @@ fn send(connection: Str, text: Str) -> Text {
   write_bytes(connection, text, 1s).bytes().utf8_lossy()
 }
 
+// The same, but the server mustn't close the connection, which the next write would just reopen.
+fn send_and_stay(connection: Str, text: Str) -> Text {
+  reply = write_bytes(connection, text, 1s)
+  expect not reply.is_closed()
+  reply.bytes().utf8_lossy()
+}
+
 // Gives Ana the floor at desk 1, with Bo at desk 2.
 fn call_ana(connection: Str) {
   cards = "issue ana government\nissue bo government\ninsert 1 ana\ninsert 2 bo\n"
@@ -38,6 +45,37 @@ test "bad arguments leave the connection open, and an unknown command closes it"
     reply = write_bytes("a", "heckle\nstatus\n", 1s)
     expect reply.bytes() == "error unknown_command\n"
     expect reply.is_closed()
+  })
+}
+
+test "after a well-formed request, an unknown command leaves the connection open" with scenarios {
+  with_server(() => {
+    expect send_and_stay("a", "stop 1\n") == "error no_card\n"
+    for _ in 0..2 {
+      expect send_and_stay("a", "stpo 1\n") == "error unknown_command\n"
+    }
+
+    expect send_and_stay("a", "since 0\n").starts_with("ok lines=0 event=0 ")
+    expect send_and_stay("a", "chair on\n") == "ok\n"
+
+    reply = write_bytes("a", "{"a".repeat(257)}\n", 1s)
+    expect reply.bytes() == "error line_too_long\n"
+    expect reply.is_closed()
+  })
+}
+
+test "before a well-formed request, an unknown command closes the connection" with scenarios {
+  (text, replies) = each(
+    ("stpo 1\nchair on\n", "error unknown_command\n"),
+    ("\nstpo 1\nchair on\n", "error unknown_command\n"),
+    ("stop\nstpo 1\nchair on\n", "error bad_arguments\nerror unknown_command\n"),
+    ("POST / HTTP/1.1\r\nContent-Length: 9\r\n\r\nchair on\n", ""),
+  )
+  with_server(() => {
+    reply = write_bytes("a", text, 1s)
+    expect reply.bytes() == replies
+    expect reply.is_closed()
+    expect chair_line("console") == "chair off"
   })
 }
 
@@ -182,7 +220,7 @@ test "a line is read whole, though another client connects partway through it" w
     expect write_bytes("chair", start, 50ms).bytes() == ""
     connect("newcomer")
     wait(50ms)
-    expect send("chair", rest) == reply
+    expect send_and_stay("chair", rest) == reply
     expect chair_line("console-0") == light
   })
 }
@@ -196,8 +234,19 @@ test "a full server doesn't close a console that's typing slowly" with scenarios
 
     connect("newcomer")
     wait(50ms)
-    expect send("console-101", " on\n") == "ok\n"
+    expect send_and_stay("console-101", " on\n") == "ok\n"
     expect chair_line("console-101") == "chair on"
+  })
+}
+
+test "a typing mistake doesn't cost the chair its place on a full server" with scenarios {
+  with_slots(102, () => {
+    open_consoles(102)
+    expect send("console-0", "issue ana government\ninsert 1 ana\nspeak 1\nnext\nstpo 1\n")
+      == "ok\nok\nok\nok ana\nerror unknown_command\n"
+    expect send("newcomer", "info\n") == "error server_full\n"
+    expect send("console-0", "stop 1\n") == "ok\n"
+    expect send("console-0", "status\n").contains("card ana side=government desk=1 light=off ")
   })
 }
 
