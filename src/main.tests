@@ -264,22 +264,28 @@ data Piece { size: Int, pause: Pause, has_newcomer: Bool } where 0 <= size <= 7
 // Only the first may be empty, since a minute of silence partway through a line ends a connection.
 type Pieces = List<Piece> where it.size <= 3 and every i in 1..it.size { it[i].size > 0 }
 
-// Sends the line in pieces, the last of which is whatever is left. Returns all that comes back.
+// Sends the line in pieces, the last of which is whatever is left. Returns all that comes back,
+// followed by "(closed)" if the server closes the connection.
 fn send_in_pieces(connection: Str, line: Str, pieces: Pieces) -> Text {
   var sent = 0, heard = ""
   for i, piece in pieces {
     later_pieces = pieces.size - 1 - i
     end = min(sent + piece.size, line.size - later_pieces)
-    reply = write_bytes(connection, line[sent..end], piece.pause.length)
-    heard.add(reply.bytes().utf8_lossy())
-    if reply.is_closed() { return heard }
+    heard.add(transcript(write_bytes(connection, line[sent..end], piece.pause.length)))
+    if heard.ends_with("(closed)") { return heard }
 
     sent = end
     if piece.has_newcomer { connect("newcomer-{scenarios.now()}") }
   }
 
-  heard + send(connection, "{line[sent..]}\n")
+  heard + transcript(write_bytes(connection, "{line[sent..]}\n", 1s))
 }
+
+fn transcript(reply: scenarios.Reply) -> Text {
+  reply.bytes().utf8_lossy() + if reply.is_closed() { "(closed)" } else { "" }
+}
+
+const turned_away = "error server_full\n(closed)"
 
 // Each of these means something else if it loses its start or its end.
 table Line  | text: Str        | reply: Str {
@@ -287,6 +293,7 @@ table Line  | text: Str        | reply: Str {
   misissued | "issue chair on" | "error bad_arguments\n"
   overlong  | "chair on now"   | "error bad_arguments\n"
   refused   | "stop 41"        | "error no_such_desk\n"
+  mistyped  | "cchair on"      | "error unknown_command\n"
 }
 
 type SilentCount = Int where 0 <= it <= 5
@@ -304,14 +311,15 @@ test "a first line is taken whole or not at all, however it arrives and whoever 
     heard = send_in_pieces("client", line.text, pieces)
     is_prompt = pieces.all(piece => piece.pause is :instant | :brief)
     has_begun_at_once = pieces.is_empty() or pieces[0].size > 0
+    answered = if line is :mistyped { "{line.reply}(closed)" } else { "{line.reply}" }
     if has_place and has_begun_at_once {
-      expect heard == line.reply
+      expect heard == answered
     } else if line is :switch and is_prompt {
       expect heard.starts_with("ok\n")
     } else if has_place {
-      expect heard == line.reply or heard == "error server_full\n"
+      expect heard == answered or heard == turned_away
     } else {
-      expect heard == "error server_full\n"
+      expect heard == turned_away
     }
 
     expect chair_line("console-0") == if heard.starts_with("ok") { "chair on" } else { "chair off" }
@@ -328,7 +336,7 @@ test "a console keeps its place and gets every reply, however it types and whoev
       expect send_in_pieces("console", line.text, pieces) == line.reply
     }
 
-    expect send("console", "chair on\n") == "ok\n"
+    expect send_and_stay("console", "chair on\n") == "ok\n"
   })
 }
 

@@ -43,6 +43,10 @@ fn wait_for_first_byte(edit connection: listener.Connection) {
 }
 
 fn answer_requests(edit connection: listener.Connection) {
+  // **Connections.** It never hangs up on a client that has sent a well-formed request. Only a read
+  // or a write that fails can end that connection.
+  claim if succeeds { protocol.parse never returned _ }
+
   loop {
     connection.mark_idle()  // A shutdown doesn't wait for a connection that is between requests.
     line = connection.read_line(max_line_size)
