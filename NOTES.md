@@ -18,7 +18,7 @@
 12. A `call` takes nobody else out of the queue, and leaves the others on each side in the same order.
 13. A speech that `call` starts keeps the same rules for time and interjections as one that `next` starts.
 14. Only a whole line, just as its client sent it, is ever carried out.
-15. A console that has sent a well-formed request never loses its connection to make room.
+15. A console that has sent a well-formed request never loses its connection to a mistyped command, or to make room.
 
 ## Other rules
 - A delegate whose card is out keeps their place, and is passed over until it's back. So a repeat speaker can be called while a first-time speaker is walking to another desk.

@@ -38,13 +38,9 @@ test "every connection sees the same chamber" with scenarios {
   })
 }
 
-test "bad arguments leave the connection open, and an unknown command closes it" with scenarios {
+test "bad arguments leave the connection open" with scenarios {
   with_server(() => {
     expect send("a", "issue ana\nissue ana government\n") == "error bad_arguments\nok\n"
-
-    reply = write_bytes("a", "heckle\nstatus\n", 1s)
-    expect reply.bytes() == "error unknown_command\n"
-    expect reply.is_closed()
   })
 }
 
@@ -55,6 +51,7 @@ test "after a well-formed request, an unknown command leaves the connection open
       expect send_and_stay("a", "stpo 1\n") == "error unknown_command\n"
     }
 
+    expect send_and_stay("a", "GET / HTTP/1.1\r\n") == "error unknown_command\n"
     expect send_and_stay("a", "since 0\n").starts_with("ok lines=0 event=0 ")
     expect send_and_stay("a", "chair on\n") == "ok\n"
 

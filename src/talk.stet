@@ -47,7 +47,10 @@ fn answer_requests(edit connection: listener.Connection) {
   // or a write that fails can end that connection.
   claim if succeeds { protocol.parse never returned _ }
 
+  var has_sent_request = false
   loop {
+    invariant has_sent_request or protocol.parse never returned _
+
     connection.mark_idle()  // A shutdown doesn't wait for a connection that is between requests.
     line = connection.read_line(max_line_size)
     if line.trim().is_empty() { continue }
@@ -55,11 +58,13 @@ fn answer_requests(edit connection: listener.Connection) {
     request = protocol.parse(line) catch error {
       connection.send("error {error.name}\n")
       match error {
-        :unknown_command => return  // The client may be speaking some other protocol.
-        :bad_arguments => continue
+        // Until its first well-formed request, the client may be speaking some other protocol.
+        :unknown_command if not has_sent_request => return
+        :unknown_command | :bad_arguments => continue
       }
     }
 
+    has_sent_request = true
     connection.send(state.reply_to(request))
   }
 }
