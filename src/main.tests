@@ -194,13 +194,18 @@ test "a full server doesn't close an idle connection to make room" with scenario
   })
 }
 
-test "a full server may close a connection that has never sent anything" with scenarios {
-  with_slots(1, () => {
-    expect send("silent", "") == ""
-    wait(5s)
-    expect send("late", "issue ana government\n") == "error server_full\n"
-    expect write_bytes("silent", "", 1s).is_closed()
-    expect send("later", "issue ana government\n") == "ok\n"
+test "a newcomer takes the place of a connection that has never sent anything" with scenarios {
+  (consoles, silence) = each((0, 5.1s), (101, 6s))
+  with_slots(consoles + 1, () => {
+    open_consoles(consoles)
+    connect("silent")
+    wait(silence)
+    expect send_and_stay("newcomer", "info\n").starts_with("ok ")
+    expect transcript(write_bytes("silent", "", 1s)) == turned_away
+    expect send("second", "info\n") == "error server_full\n"
+    for i in 0..consoles {
+      expect send_and_stay("console-{i}", "info\n").starts_with("ok ")
+    }
   })
 }
 
