@@ -342,6 +342,31 @@ test "a console keeps its place and gets every reply, however it types and whoev
   })
 }
 
+// Silent clients connect one after another, and each of these pauses follows one of them.
+type Arrivals = List<Pause> where 1 <= it.size <= 8
+
+test "a full server closes one silent connection for a newcomer that it takes, and otherwise none" (
+  arrivals: Arrivals,
+) with scenarios {
+  with_slots(1 + arrivals.size, () => {
+    open_consoles(1)
+    for i, pause in arrivals {
+      connect("silent-{i}")
+      wait(pause.length)
+    }
+
+    heard = transcript(write_bytes("newcomer", "chair on\n", 1s))
+    var closed = 0
+    for i in 0..arrivals.size {
+      if write_bytes("silent-{i}", "", 1s).is_closed() { closed += 1 }
+    }
+
+    if arrivals.any(pause => pause is :long | :very_long) { expect closed == 1 }
+    expect (closed, heard) == (1, "ok\n") or (closed, heard) == (0, "ok\n{turned_away}")
+    expect send_and_stay("console-0", "info\n").starts_with("ok ")
+  })
+}
+
 test "a card that several clients issue at once is issued once" with scenarios {
   with_server(() => {
     replies = simulate(

@@ -28,6 +28,10 @@ pub const options: listener.Options = listener.Options {
 }
 
 pub fn handle_connection(edit connection: listener.Connection) {
+  // **Connections.** A session never ends with :full, which is send_goodbye's cue to wait for a
+  // line of its own.
+  claim never fails :full
+
   wait_for_first_byte(edit connection)
 
   // A read can still fail with :full if memory is short. send_goodbye mustn't get that, since it
