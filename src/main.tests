@@ -312,12 +312,12 @@ test "a first line is taken whole or not at all, however it arrives and whoever 
 
     heard = send_in_pieces("client", line.text, pieces)
     is_prompt = pieces.all(piece => piece.pause is :instant | :brief)
-    has_begun_at_once = pieces.is_empty() or pieces[0].size > 0
+    has_begun_promptly = pieces.is_empty() or pieces[0].size > 0 or pieces[0].pause.length < 250ms
     answered = if line is :mistyped { "{line.reply}(closed)" } else { "{line.reply}" }
-    if has_place and has_begun_at_once {
+    if has_place and has_begun_promptly {
       expect heard == answered
     } else if line is :switch and is_prompt {
-      expect heard.starts_with("ok\n")
+      expect heard == "ok\n{turned_away}"
     } else if has_place {
       expect heard == answered or heard == turned_away
     } else {

@@ -8,13 +8,14 @@ import ./state
 const max_line_size = 256
 const server_full = "error server_full\n"
 
-// How long a client that's being turned away has to send the chair's switch. It's short, since the
+// How long a new client has to send the chair's switch to a full server. It's short, since the
 // listener turns away only some at a time, and the chair may be behind silent ones.
-const last_word_timeout = 250ms
+const first_line_timeout = 250ms
 
 pub const options: listener.Options = listener.Options {
   idle_timeout: 1h,  // A desk may have nothing to say for a whole debate.
   read_timeout: 60s,
+  first_byte_timeout_when_full: 5s - first_line_timeout,  // It starts at a session's first read.
   shutdown_timeout: 4s,
   limits: tasks.Limits { cpu: :per_slice(10s), memory: 8 << 20 },
 
@@ -28,20 +29,26 @@ pub const options: listener.Options = listener.Options {
 }
 
 pub fn handle_connection(edit connection: listener.Connection) {
-  // **Connections.** A session never ends with :full, which is send_goodbye's cue to wait for a
-  // line of its own.
+  // **Connections.** A session never ends with :full, since send_goodbye would then wait for a
+  // first line. It could take the rest of a line for one, and a newcomer may need the slot at once.
   claim never fails :full
 
-  wait_for_first_byte(edit connection)
-
-  // A read can still fail with :full if memory is short. send_goodbye mustn't get that, since it
-  // would take the rest of a line for a whole one.
-  answer_requests(edit connection) catch :full { connection.send(server_full) }
+  {
+    wait_for_first_byte(edit connection)
+    answer_requests(edit connection)
+  } catch :full {
+    // The listener needs the slot for a newcomer, or is short of memory.
+    connection.send(server_full) catch _ { fail listener.EndReason.aborted }
+  }
 }
 
-// The listener may close a connection to make room, but only until its client begins to speak.
+// The listener may close a connection to make room, but only after its client has had the time to
+// send the chair's switch, and only until it begins to speak.
 fn wait_for_first_byte(edit connection: listener.Connection) {
   connection.mark_idle()
+
+  // Unlike a read, this wait is never ended to make room.
+  _ = connection.wait_for_input_or(tasks.Notify.new(), first_line_timeout, () => false)
   _ = connection.peek(1)
   connection.evict_when_full = :never
 }
@@ -76,7 +83,7 @@ fn answer_requests(edit connection: listener.Connection) {
 // The listener calls this whenever a connection ends, unless handle_connection returned normally.
 pub fn send_goodbye(socket: net.Conn, reason: listener.EndReason) {
   match reason {
-    :full => {
+    :full => {  // This client never had a session, so nothing has been read from it.
       hear_the_chair(socket)
       _ = Net.write(socket, server_full)
     }
@@ -87,7 +94,7 @@ pub fn send_goodbye(socket: net.Conn, reason: listener.EndReason) {
 
 // A full server can't tell the chair's console from any other, but it can tell the chair's switch.
 fn hear_the_chair(socket: net.Conn) {
-  line = tasks.limit_waits(last_word_timeout, () => read_first_line(socket)) else return
+  line = tasks.limit_waits(first_line_timeout, () => read_first_line(socket)) else return
   request = protocol.parse(line) catch _ { return }
   if request is :command(:chair(_)) { _ = Net.write(socket, state.reply_to(request)) }
 }
