@@ -57,6 +57,9 @@ fn answer_requests(edit connection: listener.Connection) {
   // **Connections.** It never hangs up on a client that has sent a well-formed request. Only a read
   // or a write that fails can end that connection.
   claim if succeeds { protocol.parse never returned _ }
+  claim if fails {
+    listener.Connection.read_line failed _ or listener.Connection.send failed _
+  }
 
   var has_sent_request = false
   loop {
