@@ -28,7 +28,7 @@
 - Government, opposition and crossbench take turns at `next`. A `call` may be for any side, and the turn then passes to the side that follows it, so a side that was skipped isn't owed a turn.
 - `call` may put a repeat speaker ahead of other repeat speakers, even those who have had fewer turns.
 - There's no sign-in, so any connection may play any desk, or the chair.
-- A full server takes only the chair's switch from a new connection, and closes nobody's to make room once they've sent anything, even part of a line. A very large burst of clients may delay the chair for as long as README.md says.
+- A full server takes only the chair's switch from a new connection, and closes nobody's to make room once they've sent anything, even part of a line. A large burst or a steady stream of new clients may delay the chair, the more so with few open files, as README.md says.
 - A speaker's clock keeps running while the chair's microphone is on.
 - A speaker who removes their card has ended that speech, and it still counts as a turn.
 - A speaker can't join the queue again until their speech has ended.
