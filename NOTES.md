@@ -1,8 +1,5 @@
 # Notes
 
-## Open questions
-- **May `call` put a repeat speaker ahead of a first-time speaker on their side?** The ticket for `call` lets the chair name anyone who is waiting at a desk, but SPEC.md and rule 3 say that first-time speakers go first, and the ticket doesn't lift that. So here that one call is refused with `first_timer_waiting`, unless another refusal applies. To hear the repeat speaker, the chair has to call that side's first-time speakers first. Allowing it would need an exception in SPEC.md and in rule 3.
-
 ## Rules that must always hold
 1. The chair can always be heard.
 2. No more microphones are open than the limit allows, even at the moment when a speaker resumes.
