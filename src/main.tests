@@ -241,6 +241,18 @@ test "a full server doesn't close a console that's typing slowly" with scenarios
   })
 }
 
+test "the minute and the hour of silence still free a place on a full server" with scenarios {
+  (text, limit) = each(("", 1h), ("chair", 1m), ("info\n", 1h), ("info\nchair", 1m))
+  with_slots(1, () => {
+    _ = send_and_stay("quiet", text)
+    wait(limit - 5s)
+    expect send_and_stay("quiet", "") == ""
+    wait(5s)
+    expect transcript(write_bytes("quiet", "", 1s)) == "(closed)"
+    expect send_and_stay("newcomer", "chair on\n") == "ok\n"
+  })
+}
+
 test "a typing mistake doesn't cost the chair its place on a full server" with scenarios {
   with_slots(102, () => {
     open_consoles(102)
