@@ -3,13 +3,7 @@ import random
 import ./model { Model }
 import ./protocol
 
-const small_hall = Setup {
-  desks: 9,
-  microphones: 3,
-  allowance: 60_000,
-  interjection: 15_000,
-  max_interjections: 3,
-}
+// ## Playing a debate
 
 // Returns the reply to a line, without its last newline.
 fn State.say(edit self, line: Str) -> Text {
@@ -27,11 +21,37 @@ fn State.play(edit self, commands: Str) {
 
 fn State.wait(edit self, duration: Duration) { @advance_to(@chamber.now + duration.ms()) }
 
+// Returns the reply to a command, and checks that it changed nothing and made no event.
+fn State.refusal(edit self, command: Str) -> Text {
+  before = @say("status")
+  reply = @say(command)
+  expect @say("status") == before
+  reply
+}
+
+// Lets everyone who is waiting speak, one at a time, and returns their cards.
+fn State.hear_everyone(edit self) -> Text {
+  var heard = List<Text>()
+  loop {
+    reply = @say("next")
+    if reply == "error nobody_waiting" { return heard.join(" ") }
+    card = reply.trim_prefix("ok ")
+    @play("stop {@show(card, "desk")}")
+    heard.push(card)
+  }
+}
+
+// ## Reading the status and the events
+
+// Returns the line of the status that begins with `subject`.
+fn State.line(edit self, subject: Str) -> Text {
+  status = @say("status")
+  status.lines().first_where(line => line.starts_with("{subject} ")) else panic("no {subject}")
+}
+
 // Returns the values of some of a card's fields in the status, with "-" for one that's left out.
 fn State.show(edit self, card: Str, keys: Str) -> Text {
-  status = @say("status")
-  lines = status.lines()
-  line = lines.first_where(each => each.starts_with("card {card} ")) else panic("no {card}")
+  line = @line("card {card}")
   words = line.words().list()
   keys.words()
     .map(key => {
@@ -41,12 +61,73 @@ fn State.show(edit self, card: Str, keys: Str) -> Text {
     .join(" ")
 }
 
+fn State.lights(edit self, cards: Str) -> Text {
+  cards.words().list().map(card => @show(card, "light")).join(" ")
+}
+
+// Returns the time of each of a card's events since its first call, and its line from `light` on.
+fn State.story(edit self, card: Str) -> List<Text> {
+  reply = @say("since 0")
+  reply.lines()
+    .map(event => event.words().list())
+    .filter(words => words.get(3) == card and words[2] == "card" and not words.has("turns=0"))
+    .map(words => "{words[1]} {words[6..].join(" ")}")
+}
+
+// ## Where the examples begin
+
+const small_hall = Setup {
+  desks: 9,
+  microphones: 3,
+  allowance: 60_000,
+  interjection: 15_000,
+  max_interjections: 3,
+}
+
+// This is what the server has with no options.
+const default_hall = Setup {
+  desks: 40,
+  microphones: 4,
+  allowance: 180_000,
+  interjection: 15_000,
+  max_interjections: 3,
+}
+
 // The government has desks 1 to 3, the opposition 4 and 5, and the crossbench 6.
 fn seated(setup: Setup = small_hall) -> State {
   var state = State.new(setup)
   state.play("issue ana government; issue bo government; issue cy government")
   state.play("issue di opposition; issue ed opposition; issue flo crossbench")
   state.play("insert 1 ana; insert 2 bo; insert 3 cy; insert 4 di; insert 5 ed; insert 6 flo")
+  state
+}
+
+// Ana and Bo are government, Cy is opposition and Di is crossbench, at desks 1 to 4.
+fn with_four_seated(setup: Setup) -> State {
+  var state = State.new(setup)
+  state.play("issue ana government; issue bo government; issue cy opposition; issue di crossbench")
+  state.play("insert 1 ana; insert 2 bo; insert 3 cy; insert 4 di")
+  state
+}
+
+fn with_ana_called(setup: Setup) -> State {
+  var state = with_four_seated(setup)
+  state.play("speak 1; next")
+  state
+}
+
+// Ana has been speaking for ten seconds, and Di has offered an interjection all that time.
+fn with_offer(setup: Setup = small_hall) -> State {
+  var state = seated(setup)
+  state.play("speak 1; next; interject 4")
+  state.wait(10s)
+  state
+}
+
+// Ana has just been called, at time 0, with this timing.
+fn with_timed_speech(timing: Str, setup: Setup = default_hall) -> State {
+  var state = with_four_seated(setup)
+  state.play("timing {timing}; speak 1; next")
   state
 }
 
@@ -113,18 +194,6 @@ test "a place follows its card, and doesn't stay with the desk" {
 }
 
 // ## The floor
-
-// Lets everyone who is waiting speak, one at a time, and returns their cards.
-fn State.hear_everyone(edit self) -> Text {
-  var heard = List<Text>()
-  loop {
-    reply = @say("next")
-    if reply == "error nobody_waiting" { return heard.join(" ") }
-    card = reply.trim_prefix("ok ")
-    @play("stop {@show(card, "desk")}")
-    heard.push(card)
-  }
-}
 
 test "the sides take turns, and one with nobody waiting is passed over" {
   var state = seated()
@@ -234,14 +303,6 @@ test "a delegate with no time left can queue once the chair gives them more" {
 
 // ## Interjections
 
-// Ana has been speaking for ten seconds, and Di has offered an interjection all that time.
-fn with_offer(setup: Setup = small_hall) -> State {
-  var state = seated(setup)
-  state.play("speak 1; next; interject 4")
-  state.wait(10s)
-  state
-}
-
 test "an accepted interjection pauses the speaker's clock, and an offer doesn't" {
   var state = with_offer()
   expect state.show("di", "light to") == "offering ana"
@@ -290,24 +351,6 @@ test "an offer lapses when the speaker's time runs out" {
   state.wait(50s)
   expect state.show("di", "light") == "off"
   expect state.say("accept 1") == "error not_speaking"
-}
-
-// Ana and Bo are government, Cy is opposition and Di is crossbench, at desks 1 to 4.
-fn with_four_seated(setup: Setup) -> State {
-  var state = State.new(setup)
-  state.play("issue ana government; issue bo government; issue cy opposition; issue di crossbench")
-  state.play("insert 1 ana; insert 2 bo; insert 3 cy; insert 4 di")
-  state
-}
-
-fn with_ana_called(setup: Setup) -> State {
-  var state = with_four_seated(setup)
-  state.play("speak 1; next")
-  state
-}
-
-fn State.lights(edit self, cards: Str) -> Text {
-  cards.words().list().map(card => @show(card, "light")).join(" ")
 }
 
 test "an interjection needs no channel but the speaker's, who gets it back" {
@@ -443,20 +486,6 @@ test "with several speakers or offers, a desk has to be named" {
 
 // ## Timed speeches
 
-const default_hall = Setup {
-  desks: 40,
-  microphones: 4,
-  allowance: 180_000,
-  interjection: 15_000,
-  max_interjections: 3,
-}
-
-// Returns the line of the status that begins with `subject`.
-fn State.line(edit self, subject: Str) -> Text {
-  status = @say("status")
-  status.lines().first_where(line => line.starts_with("{subject} ")) else panic("no {subject}")
-}
-
 test "the next line ends with the timing while it's set" {
   var state = with_four_seated(default_hall)
   state.play("timing 4 1 0; speak 1")
@@ -478,13 +507,6 @@ test "setting the timing is an event, if that changes it" {
   state.play("timing off; timing 1 0 1; timing 1 0 1; timing off")
   expect state.say("since 0").lines()[1..]
     == ["1 0 next - limit=1000 warn=0 protect=1000", "2 0 next -"]
-}
-
-// Ana has just been called, at time 0, with this timing.
-fn with_timed_speech(timing: Str, setup: Setup = default_hall) -> State {
-  var state = with_four_seated(setup)
-  state.play("timing {timing}; speak 1; next")
-  state
 }
 
 test "a speech ends at its limit, and its speaker keeps the rest of their allowance" {
@@ -528,15 +550,6 @@ test "extending an allowance never adds to a limit" {
   var state = with_timed_speech("4 0 0", Setup { ..default_hall, allowance: 3000 })
   state.play("extend ana 60")
   expect state.show("ana", "left remaining") == "63000 4000"
-}
-
-// Returns the time of each of a card's events since its first call, and its line from `light` on.
-fn State.story(edit self, card: Str) -> List<Text> {
-  reply = @say("since 0")
-  reply.lines()
-    .map(event => event.words().list())
-    .filter(words => words.get(3) == card and words[2] == "card" and not words.has("turns=0"))
-    .map(words => "{words[1]} {words[6..].join(" ")}")
 }
 
 test "the warning and the end of a speech are dated to the millisecond, though nobody asked" {
@@ -732,14 +745,6 @@ test "grace is only for a timed speech that's going on" {
 }
 
 // ## Calling by name
-
-// Returns the reply to a command, and checks that it changed nothing and made no event.
-fn State.refusal(edit self, command: Str) -> Text {
-  before = @say("status")
-  reply = @say(command)
-  expect @say("status") == before
-  reply
-}
 
 test "the chair can call a delegate who didn't ask first, and the others keep their places" {
   var state = with_four_seated(default_hall)
