@@ -93,40 +93,42 @@ const default_hall = Setup {
   max_interjections: 3,
 }
 
-// The government has desks 1 to 3, the opposition 4 and 5, and the crossbench 6.
+// Every example has this cast. Each sits at the desk beside their name, and has done nothing yet.
+const cast: List<(Int, Text, Text)> = [
+  (1, "ana", "government"),
+  (2, "bo", "government"),
+  (3, "cy", "opposition"),
+  (4, "di", "crossbench"),
+  (5, "ed", "opposition"),
+  (6, "flo", "government"),
+]
+
 fn seated(setup: Setup = small_hall) -> State {
   var state = State.new(setup)
-  state.play("issue ana government; issue bo government; issue cy government")
-  state.play("issue di opposition; issue ed opposition; issue flo crossbench")
-  state.play("insert 1 ana; insert 2 bo; insert 3 cy; insert 4 di; insert 5 ed; insert 6 flo")
-  state
-}
+  for (_, card, side) in cast { state.play("issue {card} {side}") }
 
-// Ana and Bo are government, Cy is opposition and Di is crossbench, at desks 1 to 4.
-fn with_four_seated(setup: Setup) -> State {
-  var state = State.new(setup)
-  state.play("issue ana government; issue bo government; issue cy opposition; issue di crossbench")
-  state.play("insert 1 ana; insert 2 bo; insert 3 cy; insert 4 di")
+  for (desk, card, _) in cast { state.play("insert {desk} {card}") }
+
   state
 }
 
 fn with_ana_called(setup: Setup) -> State {
-  var state = with_four_seated(setup)
+  var state = seated(setup)
   state.play("speak 1; next")
   state
 }
 
-// Ana has been speaking for ten seconds, and Di has offered an interjection all that time.
+// Ana has been speaking for ten seconds, and Cy has offered an interjection all that time.
 fn with_offer(setup: Setup = small_hall) -> State {
   var state = seated(setup)
-  state.play("speak 1; next; interject 4")
+  state.play("speak 1; next; interject 3")
   state.wait(10s)
   state
 }
 
 // Ana has just been called, at time 0, with this timing.
 fn with_timed_speech(timing: Str, setup: Setup = default_hall) -> State {
-  var state = with_four_seated(setup)
+  var state = seated(setup)
   state.play("timing {timing}; speak 1; next")
   state
 }
@@ -161,12 +163,12 @@ test "only the hall's desks and the issued cards exist" {
 
 test "each side has its own queue, in the order of asking" {
   var state = seated()
-  state.play("speak 4; speak 3; speak 1")
-  expect state.show("di", "light place") == "waiting 1"
+  state.play("speak 3; speak 6; speak 1")
   expect state.show("cy", "light place") == "waiting 1"
+  expect state.show("flo", "light place") == "waiting 1"
   expect state.show("ana", "light place") == "waiting 2"
   expect state.show("bo", "light place") == "off -"
-  expect state.say("status").lines().has("next cy")
+  expect state.say("status").lines().has("next flo")
 }
 
 test "pressing again keeps a place, and withdrawing loses it" {
@@ -183,9 +185,9 @@ test "pressing again keeps a place, and withdrawing loses it" {
 
 test "a place follows its card, and doesn't stay with the desk" {
   var state = seated()
-  state.play("speak 1; speak 2; remove 1; remove 3; insert 1 cy")
+  state.play("speak 1; speak 2; remove 1; remove 6; insert 1 flo")
   expect state.show("ana", "desk place") == "- 1"
-  expect state.show("cy", "desk place") == "1 -"
+  expect state.show("flo", "desk place") == "1 -"
   expect state.say("status").lines().has("next bo")
 
   state.play("insert 9 ana")
@@ -197,19 +199,19 @@ test "a place follows its card, and doesn't stay with the desk" {
 
 test "the sides take turns, and one with nobody waiting is passed over" {
   var state = seated()
-  state.play("speak 6; speak 5; speak 4; speak 1; speak 2; speak 3")
-  expect state.hear_everyone() == "ana ed flo bo di cy"
+  state.play("speak 4; speak 5; speak 3; speak 1; speak 2; speak 6")
+  expect state.hear_everyone() == "ana ed di bo cy flo"
 
-  state.play("speak 1; speak 4")
-  expect state.hear_everyone() == "di ana"
+  state.play("speak 1; speak 3")
+  expect state.hear_everyone() == "cy ana"
 }
 
 test "those who have had fewer turns go first" {
   var state = seated()
   state.play("speak 1; next; stop 1; speak 1; next; stop 1; speak 2; next; stop 2")
-  state.play("speak 1; speak 2; speak 3")
+  state.play("speak 1; speak 2; speak 6")
   expect state.show("ana", "turns place") == "2 3"
-  expect state.hear_everyone() == "cy bo ana"
+  expect state.hear_everyone() == "flo bo ana"
 }
 
 test "moving to another desk doesn't make anyone a first-time speaker" {
@@ -227,14 +229,14 @@ test "a delegate whose card is out doesn't hold up their side" {
 
 test "the last channel is the chair's, whether or not it's in use" {
   var state = seated()
-  state.play("chair {each("on", "off")}; speak 1; speak 2; speak 4; next; next")
+  state.play("chair {each("on", "off")}; speak 1; speak 2; speak 3; next; next")
   expect state.say("next") == "error no_channel"
   expect state.show("bo", "light place turns") == "waiting 1 0"
 
   state.play("chair on")
   expect state.say("status").lines().has("chair on")
   expect state.show("ana", "light") == "speaking"
-  expect state.show("di", "light") == "speaking"
+  expect state.show("cy", "light") == "speaking"
 
   state.play(each("stop 1", "remove 1"))
   expect state.show("ana", "light") == "off"
@@ -279,12 +281,12 @@ test "used time follows a card, and a later turn has only what's left" {
 
 test "each speaker is stopped at their own allowance, however late anyone looks" {
   var state = seated()
-  state.play("speak 1; speak 4; next")
+  state.play("speak 1; speak 3; next")
   state.wait(each(0s, 10s))
   state.play("next")
   state.wait(24h * 3650)
   expect state.show("ana", "light used") == "off 60000"
-  expect state.show("di", "light used") == "off 60000"
+  expect state.show("cy", "light used") == "off 60000"
 }
 
 test "a delegate with no time left can queue once the chair gives them more" {
@@ -305,43 +307,43 @@ test "a delegate with no time left can queue once the chair gives them more" {
 
 test "an accepted interjection pauses the speaker's clock, and an offer doesn't" {
   var state = with_offer()
-  expect state.show("di", "light to") == "offering ana"
+  expect state.show("cy", "light to") == "offering ana"
   state.play("accept 1")
   state.wait(5s)
   expect state.show("ana", "light used") == "paused 10000"
-  expect state.show("di", "light to until") == "interjecting ana 25000"
+  expect state.show("cy", "light to until") == "interjecting ana 25000"
 
-  state.play(each("stop 4", "remove 4"))
+  state.play(each("stop 3", "remove 3"))
   state.wait(2s)
   expect state.show("ana", "light used") == "speaking 12000"
-  expect state.show("di", "light turns used") == "off 0 0"
+  expect state.show("cy", "light turns used") == "off 0 0"
 }
 
 test "the speaker's clock starts again at the moment that an interjection is cut off" {
   var state = with_offer()
-  state.play("accept 1 4")
+  state.play("accept 1 3")
   state.wait(40s)
   expect state.show("ana", "light used") == "speaking 35000"
-  expect state.show("di", "light") == "off"
+  expect state.show("cy", "light") == "off"
 }
 
 test "interjecting doesn't cost a place in the queue" {
   var state = with_offer()
-  state.play("speak 4; speak 5; accept 1; stop 4")
-  expect state.show("di", "light place") == "waiting 1"
+  state.play("speak 3; speak 5; accept 1; stop 3")
+  expect state.show("cy", "light place") == "waiting 1"
 }
 
 test "an offer that's declined or taken back can't be accepted" {
   var state = with_offer()
-  expect state.say("interject 4") == "error already_offering"
-  state.play(each("decline 1", "decline 1 4", "stop 4", "remove 4"))
+  expect state.say("interject 3") == "error already_offering"
+  state.play(each("decline 1", "decline 1 3", "stop 3", "remove 3"))
   expect state.say("accept 1") == "error no_offer"
 }
 
 test "offers and interjections end with their speech" {
   var state = with_offer()
   state.play("accept 1; interject 5; {each("stop 1", "remove 1")}")
-  expect state.show("di", "light") == "off"
+  expect state.show("cy", "light") == "off"
   expect state.show("ed", "light") == "off"
   expect state.say("interject 5") == "error no_speaker"
 }
@@ -349,7 +351,7 @@ test "offers and interjections end with their speech" {
 test "an offer lapses when the speaker's time runs out" {
   var state = with_offer()
   state.wait(50s)
-  expect state.show("di", "light") == "off"
+  expect state.show("cy", "light") == "off"
   expect state.say("accept 1") == "error not_speaking"
 }
 
@@ -395,12 +397,12 @@ test "a paused speaker can decline an offer, and can end their speech" {
 
 test "a paused speaker's microphone is closed, so the interjector can use their channel" {
   var state = seated(Setup { ..small_hall, allowance: 1000, interjection: 2000 })
-  state.play("speak 1; next; interject 2; accept 1; speak 4")
+  state.play("speak 1; next; interject 2; accept 1; speak 3")
   state.wait(1900ms)
   expect state.show("ana", "light used") == "paused 0"
 
-  // If Ana's microphone were still open, there would be no channel for Di.
-  expect state.say("next") == "ok di"
+  // If Ana's microphone were still open, there would be no channel for Cy.
+  expect state.say("next") == "ok cy"
 }
 
 test "a friend who keeps offering can't keep a speaker on the floor" {
@@ -461,33 +463,33 @@ test "with no interjections permitted, any other refusal comes first" {
 
   expect state.say("accept 1") == "error which_desk"
   expect state.say("accept 1 4") == "error no_offer"
-  expect state.say("accept 1 5") == "error no_card"
+  expect state.say("accept 1 7") == "error no_card"
   expect state.say("accept 1 10") == "error no_such_desk"
   expect state.say("accept 2") == "error not_speaking"
 }
 
 test "with several speakers or offers, a desk has to be named" {
   var state = with_offer(Setup { ..small_hall, microphones: 9 })
-  state.play("speak 6; next")
+  state.play("speak 4; next")
   expect state.say("interject 5") == "error which_desk"
   expect state.say("interject 5 2") == "error no_speaker"
-  expect state.say("interject 6 1") == "error already_speaking"
+  expect state.say("interject 4 1") == "error already_speaking"
 
   state.play("interject 5 1")
   expect state.say("accept 1") == "error which_desk"
-  expect state.say("accept 6 5") == "error no_offer"
+  expect state.say("accept 4 5") == "error no_offer"
   state.play("accept 1 5")
-  expect state.say("accept 1 4") == "error already_interrupted"
+  expect state.say("accept 1 3") == "error already_interrupted"
 
   state.wait(5s)
   expect state.show("ana", "light used") == "paused 10000"
-  expect state.show("flo", "light used") == "speaking 5000"
+  expect state.show("di", "light used") == "speaking 5000"
 }
 
 // ## Timed speeches
 
 test "the next line ends with the timing while it's set" {
-  var state = with_four_seated(default_hall)
+  var state = seated(default_hall)
   state.play("timing 4 1 0; speak 1")
   expect state.line("next") == "next ana limit=4000 warn=1000 protect=0"
   state.play("timing 86400 86400 86400")
@@ -497,7 +499,7 @@ test "the next line ends with the timing while it's set" {
 }
 
 test "a reset leaves the timing as it is" {
-  var state = with_four_seated(default_hall)
+  var state = seated(default_hall)
   state.play("timing 5 5 5; reset")
   expect state.line("next") == "next - limit=5000 warn=5000 protect=5000"
 }
@@ -553,16 +555,16 @@ test "extending an allowance never adds to a limit" {
 }
 
 test "the warning and the end of a speech are dated to the millisecond, though nobody asked" {
-  var state = with_four_seated(default_hall)
+  var state = seated(default_hall)
   state.play("timing 4 1 0; speak 1")
   state.wait(137ms)
   state.play("next")
   state.wait(5s)
-  expect state.say("since 11").lines()[1..] == [
-    "12 137 next - limit=4000 warn=1000 protect=0",
-    "13 137 card ana side=government desk=1 light=speaking turns=1 used=0 left=180000 remaining=4000",
-    "14 3137 card ana side=government desk=1 light=speaking turns=1 used=3000 left=177000 remaining=1000 warning=on",
-    "15 4137 card ana side=government desk=1 light=off turns=1 used=4000 left=176000",
+  expect state.say("since 15").lines()[1..] == [
+    "16 137 next - limit=4000 warn=1000 protect=0",
+    "17 137 card ana side=government desk=1 light=speaking turns=1 used=0 left=180000 remaining=4000",
+    "18 3137 card ana side=government desk=1 light=speaking turns=1 used=3000 left=177000 remaining=1000 warning=on",
+    "19 4137 card ana side=government desk=1 light=off turns=1 used=4000 left=176000",
   ]
   state.play("speak 1")
 }
@@ -647,7 +649,7 @@ test "a short speech is protected throughout" {
 }
 
 test "a speech can begin with both lights on" {
-  var state = with_four_seated(default_hall)
+  var state = seated(default_hall)
   state.play("timing 5 5 5; reset; speak 1; next")
   expect state.story("ana")
     == ["0 light=speaking turns=1 used=0 left=180000 remaining=5000 warning=on protected=on"]
@@ -664,7 +666,7 @@ test "a protected speaker counts towards which_desk, and any other refusal comes
   expect state.say("interject 2") == "error which_desk"
   expect state.say("interject 2 1") == "error protected_time"
   expect state.say("interject 3 1") == "error already_speaking"
-  expect state.say("interject 5 1") == "error no_card"
+  expect state.say("interject 7 1") == "error no_card"
   state.play("interject 2 3")
   expect state.say("interject 2 1") == "error already_offering"
 }
@@ -737,7 +739,7 @@ test "grace is only for a timed speech that's going on" {
   state.play("timing off; speak 3; next; timing 60 10 5")
   expect state.say("grace 3 5") == "error not_timed"
   expect state.say("grace 2 5") == "error not_speaking"
-  expect state.say("grace 5 5") == "error no_card"
+  expect state.say("grace 7 5") == "error no_card"
   expect state.say("grace {each(0, 41)} 5") == "error no_such_desk"
 
   state.wait(60s)
@@ -747,7 +749,7 @@ test "grace is only for a timed speech that's going on" {
 // ## Calling by name
 
 test "the chair can call a delegate who didn't ask first, and the others keep their places" {
-  var state = with_four_seated(default_hall)
+  var state = seated(default_hall)
   state.play("speak 1; speak 2; speak 3")
   expect state.say("call bo") == "ok bo"
   expect state.show("bo", "light turns place") == "speaking 1 -"
@@ -758,7 +760,7 @@ test "the chair can call a delegate who didn't ask first, and the others keep th
 }
 
 test "a call can be for any side, and the turn passes to the side that follows it" {
-  var state = with_four_seated(default_hall)
+  var state = seated(default_hall)
   state.play("speak 1; speak 3; speak 4")
   expect state.line("next") == "next ana"
   expect state.say("call cy") == "ok cy"
@@ -768,7 +770,7 @@ test "a call can be for any side, and the turn passes to the side that follows i
 }
 
 test "a call is only for a delegate who is waiting at a desk" {
-  var state = with_four_seated(default_hall)
+  var state = seated(default_hall)
   expect state.refusal("call zed") == "error no_such_card"
   expect state.refusal("call ana") == "error not_waiting"
 
@@ -776,13 +778,13 @@ test "a call is only for a delegate who is waiting at a desk" {
   expect state.refusal("call ana") == "error no_card"
   expect state.show("ana", "place") == "1"
 
-  state.play("insert 5 ana")
+  state.play("insert 7 ana")
   expect state.say("CALL Ana") == "ok ana"
   expect state.refusal("CALL Ana") == "error already_speaking"
 }
 
 test "a call needs a free channel" {
-  var state = with_four_seated(Setup { ..default_hall, microphones: 2 })
+  var state = seated(Setup { ..default_hall, microphones: 2 })
   state.play("speak 1; speak 3")
   expect state.say("call cy") == "ok cy"
   expect state.refusal("call ana") == "error no_channel"
@@ -793,7 +795,7 @@ test "a call needs a free channel" {
 }
 
 test "a speech that a call starts takes the timing in force" {
-  var state = with_four_seated(default_hall)
+  var state = seated(default_hall)
   state.play("timing 2 1 0; speak 4")
   state.wait(137ms)
   expect state.say("call di") == "ok di"
@@ -868,8 +870,8 @@ test "a reset clears the floor, the queue and the clocks, and leaves the cards a
   fresh.play("chair on")
   expect state.say("status").lines()[1..] == fresh.say("status").lines()[1..]
 
-  state.play("speak 4; speak 1")
-  expect state.hear_everyone() == "ana di"
+  state.play("speak 3; speak 1")
+  expect state.hear_everyone() == "ana cy"
 }
 
 // ## Events
@@ -882,10 +884,10 @@ test "an event is a line of the status that changed, with the time that it chang
   expect state.say("since 17").lines() == [
     "ok lines=6 event=23 time=3610000",
     "18 10000 card ana side=government desk=1 light=paused turns=1 used=10000 left=50000",
-    "19 10000 card di side=opposition desk=4 light=interjecting to=ana until=25000 turns=0 used=0 left=60000",
+    "19 10000 card cy side=opposition desk=3 light=interjecting to=ana until=25000 turns=0 used=0 left=60000",
     "20 10000 chair on",
     "21 25000 card ana side=government desk=1 light=speaking turns=1 used=10000 left=50000",
-    "22 25000 card di side=opposition desk=4 light=off turns=0 used=0 left=60000",
+    "22 25000 card cy side=opposition desk=3 light=off turns=0 used=0 left=60000",
     "23 75000 card ana side=government desk=1 light=off turns=1 used=60000 left=0",
   ]
 }
