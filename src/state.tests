@@ -1,28 +1,32 @@
 // Each test plays part of a debate, in the protocol's own words.
-import random
-import ./model { Model }
 import ./protocol
 
 // ## Playing a debate
 
+// The server's state, with no connections and a clock that only `wait` moves. It wraps State so
+// that other test files can call these methods.
+pub type TestState { state: State }
+
+pub fn TestState.new(setup: Setup) -> TestState { TestState { state: State.new(setup) } }
+
 // Returns the reply to a line, without its last newline.
-fn State.say(edit self, line: Str) -> Text {
+pub fn TestState.say(edit self, line: Str) -> Text {
   request = protocol.parse(line) catch error { panic("{line}: {error.name}") }
-  @answer(request).trim_end()
+  @state.answer(request).trim_end()
 }
 
 // Sends commands that all have to succeed, with "; " between them.
-fn State.play(edit self, commands: Str) {
+pub fn TestState.play(edit self, commands: Str) {
   for command in commands.split(';') {
     reply = @say(command)
     if not reply.starts_with("ok") { panic("{command}: {reply}") }
   }
 }
 
-fn State.wait(edit self, duration: Duration) { @advance_to(@chamber.now + duration.ms()) }
+pub fn TestState.wait(edit self, duration: Duration) { @state.advance_to(@now() + duration.ms()) }
 
 // Returns the reply to a command, and checks that it changed nothing and made no event.
-fn State.refusal(edit self, command: Str) -> Text {
+pub fn TestState.refusal(edit self, command: Str) -> Text {
   before = @say("status")
   reply = @say(command)
   expect @say("status") == before
@@ -30,7 +34,7 @@ fn State.refusal(edit self, command: Str) -> Text {
 }
 
 // Lets everyone who is waiting speak, one at a time, and returns their cards.
-fn State.hear_everyone(edit self) -> Text {
+pub fn TestState.hear_everyone(edit self) -> Text {
   var heard = List<Text>()
   loop {
     reply = @say("next")
@@ -43,14 +47,20 @@ fn State.hear_everyone(edit self) -> Text {
 
 // ## Reading the status and the events
 
+pub fn TestState.now(self) -> Millis { @state.chamber.now }
+
+pub fn TestState.delegates(self) -> [Delegate] { @state.chamber.delegates }
+
+pub fn TestState.latest_event(self) -> Size { @state.feed.journal.latest }
+
 // Returns the line of the status that begins with `subject`.
-fn State.line(edit self, subject: Str) -> Text {
+pub fn TestState.line(edit self, subject: Str) -> Text {
   status = @say("status")
   status.lines().first_where(line => line.starts_with("{subject} ")) else panic("no {subject}")
 }
 
 // Returns the values of some of a card's fields in the status, with "-" for one that's left out.
-fn State.show(edit self, card: Str, keys: Str) -> Text {
+pub fn TestState.show(edit self, card: Str, keys: Str) -> Text {
   line = @line("card {card}")
   words = line.words().list()
   keys.words()
@@ -61,12 +71,12 @@ fn State.show(edit self, card: Str, keys: Str) -> Text {
     .join(" ")
 }
 
-fn State.lights(edit self, cards: Str) -> Text {
+pub fn TestState.lights(edit self, cards: Str) -> Text {
   cards.words().list().map(card => @show(card, "light")).join(" ")
 }
 
 // Returns the time of each of a card's events since its first call, and its line from `light` on.
-fn State.story(edit self, card: Str) -> List<Text> {
+pub fn TestState.story(edit self, card: Str) -> List<Text> {
   reply = @say("since 0")
   reply.lines()
     .map(event => event.words().list())
@@ -103,8 +113,8 @@ const cast: List<(Int, Text, Text)> = [
   (6, "flo", "government"),
 ]
 
-fn seated(setup: Setup = small_hall) -> State {
-  var state = State.new(setup)
+fn seated(setup: Setup = small_hall) -> TestState {
+  var state = TestState.new(setup)
   for (_, card, side) in cast { state.play("issue {card} {side}") }
 
   for (desk, card, _) in cast { state.play("insert {desk} {card}") }
@@ -112,14 +122,14 @@ fn seated(setup: Setup = small_hall) -> State {
   state
 }
 
-fn with_ana_called(setup: Setup) -> State {
+fn with_ana_called(setup: Setup) -> TestState {
   var state = seated(setup)
   state.play("speak 1; next")
   state
 }
 
 // Ana has been speaking for ten seconds, and Cy has offered an interjection all that time.
-fn with_offer(setup: Setup = small_hall) -> State {
+fn with_offer(setup: Setup = small_hall) -> TestState {
   var state = seated(setup)
   state.play("speak 1; next; interject 3")
   state.wait(10s)
@@ -127,7 +137,7 @@ fn with_offer(setup: Setup = small_hall) -> State {
 }
 
 // Ana has just been called, at time 0, with this timing.
-fn with_timed_speech(timing: Str, setup: Setup = default_hall) -> State {
+fn with_timed_speech(timing: Str, setup: Setup = default_hall) -> TestState {
   var state = seated(setup)
   state.play("timing {timing}; speak 1; next")
   state
@@ -505,7 +515,7 @@ test "a reset leaves the timing as it is" {
 }
 
 test "setting the timing is an event, if that changes it" {
-  var state = State.new(default_hall)
+  var state = TestState.new(default_hall)
   state.play("timing off; timing 1 0 1; timing 1 0 1; timing off")
   expect state.say("since 0").lines()[1..]
     == ["1 0 next - limit=1000 warn=0 protect=1000", "2 0 next -"]
@@ -674,9 +684,9 @@ test "a protected speaker counts towards which_desk, and any other refusal comes
 test "grace makes no event while the allowance is what ends the speech" {
   var state = with_timed_speech("5 1 0", Setup { ..default_hall, allowance: 2000 })
   state.wait(1500ms)
-  seen = state.feed.journal.latest
+  seen = state.latest_event()
   state.play("grace 1 10")
-  expect state.feed.journal.latest == seen
+  expect state.latest_event() == seen
 
   state.play("extend ana 2")
   state.wait(1h)
@@ -878,7 +888,7 @@ test "a reset clears the floor, the queue and the clocks, and leaves the cards a
 
 test "an event is a line of the status that changed, with the time that it changed" {
   var state = with_offer()
-  expect state.feed.journal.latest == 17
+  expect state.latest_event() == 17
   state.play("accept 1; chair on")
   state.wait(1h)
   expect state.say("since 17").lines() == [
@@ -894,7 +904,7 @@ test "an event is a line of the status that changed, with the time that it chang
 
 test "polls, refusals and running clocks aren't events" {
   var state = with_offer()
-  seen = state.feed.journal.latest
+  seen = state.latest_event()
   state.wait(1s)
   state.play("status; chair off")
   expect state.say("next") == "error nobody_waiting"
@@ -903,7 +913,7 @@ test "polls, refusals and running clocks aren't events" {
 }
 
 test "a long run of events comes in pages" {
-  var state = State.new(small_hall)
+  var state = TestState.new(small_hall)
   for _ in 0..501 { state.play("chair on; chair off") }
 
   first_page = state.say("since 0")
@@ -911,186 +921,4 @@ test "a long run of events comes in pages" {
   expect first_page.ends_with("\n1000 0 chair off")
   expect state.say("since 1000")
     == "ok lines=2 event=1002 time=0\n1001 0 chair on\n1002 0 chair off"
-}
-
-// ## Random debates
-
-// Commands that keep a debate going are listed more than once.
-const verbs = """
-  issue insert insert insert insert insert insert remove speak speak speak speak speak withdraw
-  next next stop stop interject interject interject interject accept accept accept accept accept
-  decline chair extend extend
-  """
-
-fn random_command(edit rng: random.Rng) -> Text {
-  if rng.below(150) == 0 { return "reset" }
-  card = "d{rng.below(6)}"
-  desk = 1 + rng.below(model.desks + 1)
-  other_desk = if rng.below(2) == 0 { "" } else { " {1 + rng.below(model.desks)}" }
-  choices = verbs.words().list()
-  verb = choices[rng.below(choices.size)]
-  match verb {
-    "issue" => "issue {card} {model.sides[rng.below(3)]}"
-    "insert" => "insert {desk} {card}"
-    "next" => "next"
-    "chair" => if rng.below(2) == 0 { "chair on" } else { "chair off" }
-    "extend" => "extend {card} {1 + rng.below(5)}"
-    "interject" | "accept" | "decline" => "{verb} {desk}{other_desk}"
-    else => "{verb} {desk}"
-  }
-}
-
-// Repeat speakers are seldom waiting, so some calls are aimed at them.
-fn random_call(edit rng: random.Rng, delegates: [Delegate]) -> Text {
-  repeaters = delegates.filter(each => each.ticket is not none and each.turns > 0)
-  if rng.below(2) == 0 and rng.choice(repeaters) is some(chosen) { return "call {chosen.card}" }
-  "call d{rng.below(6)}"
-}
-
-// Timed speeches are short and partly protected, so commands for random desks would seldom
-// interrupt one. Some of these are aimed at a speaker.
-fn random_timed_command(edit rng: random.Rng, delegates: [Delegate]) -> Text {
-  speakers = delegates.filter(each => each.role is :speaking).filter_map(each => each.desk)
-  speaker = rng.choice(speakers) else 1
-  match rng.below(40) {
-    0 => random_timing(edit rng)
-    1 => "grace {speaker} {1 + rng.below(3)}"
-    2..=5 => "interject {1 + rng.below(model.desks)} {speaker}"
-    6..=7 => "accept {speaker}"
-    else => random_command(edit rng)
-  }
-}
-
-fn random_timing(edit rng: random.Rng) -> Text {
-  if rng.below(4) == 0 { return "timing off" }
-  limit = 1 + rng.below(10)
-  longest_protection = if rng.below(4) == 0 { limit } else { limit / 3 }
-  "timing {limit} {rng.below(limit + 1)} {rng.below(longest_protection + 1)}"
-}
-
-// A console that only asks for events. It keeps each line, and the time of its event.
-type Follower { seen: Int = 0, lines: Map<Text, (Int, Text)> = Map() }
-
-fn Follower.new() -> Follower {
-  Follower { lines: Map.of_pairs([("chair", (0, "chair off")), ("next", (0, "next -"))]) }
-}
-
-// Applies the events that are dated `until` or earlier.
-fn Follower.catch_up(edit self, edit state: State, until: Int) {
-  reply = state.say("since {@seen}")
-  for event in reply.lines()[1..] {
-    words = event.words().list()
-    time = whole(words[1])
-    if time > until { return }
-    @seen += 1
-    expect words[0] == "{@seen}"
-    subject = if words[2] == "card" { words[3] } else { words[2] }
-    line = words[2..].join(" ")
-    expect not @status(time).has(line)  // An event always brings news.
-    @lines[subject] = (time, line)
-  }
-}
-
-// Runs each speaker's clock on from their last event.
-fn Follower.status(self, now: Int) -> List<Text> {
-  @lines.values().map(((time, line)) => {
-    elapsed = if line.contains("light=speaking") { now - time } else { 0 }
-    line.words()
-      .map(word => {
-        if word.strip_prefix("used=") is some(used) { return "used={whole(used) + elapsed}" }
-        if word.strip_prefix("left=") is some(left) { return "left={whole(left) - elapsed}" }
-        if word.strip_prefix("remaining=") is some(remaining) {
-          return "remaining={whole(remaining) - elapsed}"
-        }
-
-        "{word}"
-      })
-      .join(" ")
-  })
-}
-
-fn whole(word: Str) -> Int { word.to_int() else panic("{word} isn't a number") }
-
-test "the status, a plain model and a console that follows events all agree" (seed: u64) {
-  _ = play_random_debate(seed, each(2..=5), each(0, 1, 3), each(false, true))
-}
-
-test "they agree when the chair calls by name too" (seed: u64) {
-  _ = play_random_debate(seed, each(2, 4), each(1, 3), each(false, true), has_calls: true)
-}
-
-test "random debates get far enough to meet every refusal that a small hall can give" {
-  is_timed = each(false, true)
-  var refusals = Set<Text>()
-  for seed in 0..20 {
-    refusals.add_all(play_random_debate(u64(seed), 4, 3, is_timed))
-    refusals.add_all(play_random_debate(u64(seed), 4, 1, is_timed))
-    refusals.add_all(play_random_debate(u64(seed), 4, 3, is_timed, has_calls: true))
-  }
-
-  missed = chamber.Refusal.all.filter(refusal => not refusals.has("error {refusal.name}"))
-  expect missed
-    == if is_timed { [:too_many_cards] } else { [:too_many_cards, :protected_time, :not_timed] }
-}
-
-// Checks every step against the model, and returns the replies that were refusals.
-fn play_random_debate(
-  seed: u64,
-  microphones: chamber.MicrophoneCount,
-  max_interjections: chamber.InterjectionCount,
-  is_timed: Bool,
-  has_calls: Bool = false,
-) -> Set<Text> {
-  var refusals = Set<Text>()
-  var state = State.new(Setup {
-    desks: model.desks,
-    microphones,
-    allowance: model.allowance_seconds * 1000,
-    interjection: model.interjection_seconds * 1000,
-    max_interjections,
-  })
-
-  var plain = Model(microphones, max_interjections), follower = Follower(), rng = random.new(seed)
-  for desk in 1..=4 {
-    for command in ["issue d{desk} {model.sides[rng.below(2)]}", "insert {desk} d{desk}"] {
-      state.play(command)
-      expect plain.obey(command)
-    }
-  }
-
-  for _ in 0..1500 {
-    if rng.below(12) == 0 {
-      seconds = 1 + rng.below(6)
-      state.wait(1s * seconds)
-
-      // Nobody asked during the wait, but its events say what a poll at each second would have.
-      for _ in 0..seconds {
-        plain.tick()
-        follower.catch_up(edit state, plain.seconds * 1000)
-        expect follower.status(plain.seconds * 1000) == plain.status()
-      }
-    } else {
-      command = if has_calls and rng.below(10) == 0 {
-        random_call(edit rng, state.chamber.delegates)
-      } else if is_timed {
-        random_timed_command(edit rng, state.chamber.delegates)
-      } else {
-        random_command(edit rng)
-      }
-
-      reply = state.say(command)
-      expect (command, reply.starts_with("ok")) == (command, plain.obey(command))
-      if reply.starts_with("error") { refusals.add(reply) }
-    }
-
-    expect state.say("status").lines()[1..].join("\n") == plain.status().join("\n")
-    follower.catch_up(edit state, state.chamber.now)
-    expect follower.status(state.chamber.now) == plain.status()
-
-    // A console that joined now would follow on from this number.
-    expect state.say("status").lines()[0]
-      == "ok lines={plain.status().size} event={follower.seen} time={plain.seconds * 1000}"
-  }
-
-  refusals
 }
