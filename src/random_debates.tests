@@ -6,49 +6,61 @@ import ./delegate { Delegate }
 import ./model { Model }
 import ./state { TestState }
 
-// Commands that keep a debate going are listed more than once.
-const verbs = """
-  issue insert insert insert insert insert insert remove speak speak speak speak speak withdraw
-  next next stop stop interject interject interject interject accept accept accept accept accept
-  decline chair extend extend
-  """
+// ## Drawing commands
 
-fn random_command(edit rng: random.Rng) -> Text {
-  if rng.below(150) == 0 { return "reset" }
+type Topic = basics | timing | calls
+
+// A debate draws from the moves of its topics, by weight. Those that keep it going weigh the most.
+// Commands for random desks and cards would seldom interrupt a speech or call a repeat speaker, so
+// some moves are aimed at those.
+table Move          | topic: Topic | weight: F64 {
+  issue             | :basics      | 5.0
+  insert            | :basics      | 30.0
+  remove            | :basics      | 5.0
+  speak             | :basics      | 25.0
+  withdraw          | :basics      | 5.0
+  next              | :basics      | 10.0
+  stop              | :basics      | 10.0
+  interject         | :basics      | 20.0
+  accept            | :basics      | 25.0
+  offer_to_speaker  | :basics      | 20.0
+  accept_as_speaker | :basics      | 10.0
+  decline           | :basics      | 5.0
+  chair             | :basics      | 5.0
+  extend            | :basics      | 10.0
+  reset             | :basics      | 1.0
+  timing            | :timing      | 5.0
+  grace             | :timing      | 5.0
+  call              | :calls       | 10.0
+  call_repeater     | :calls       | 10.0
+}
+
+fn random_command(edit rng: random.Rng, moves: [Move], delegates: [Delegate]) -> Text {
+  move = moves[rng.weighted(moves.map(each => each.weight)) else panic("there are no moves")]
   card = "d{rng.below(6)}"
-  desk = 1 + rng.below(model.desks + 1)
-  other_desk = if rng.below(2) == 0 { "" } else { " {1 + rng.below(model.desks)}" }
-  choices = verbs.words().list()
-  verb = choices[rng.below(choices.size)]
-  match verb {
-    "issue" => "issue {card} {model.sides[rng.below(3)]}"
-    "insert" => "insert {desk} {card}"
-    "next" => "next"
-    "chair" => if rng.below(2) == 0 { "chair on" } else { "chair off" }
-    "extend" => "extend {card} {1 + rng.below(5)}"
-    "interject" | "accept" | "decline" => "{verb} {desk}{other_desk}"
-    else => "{verb} {desk}"
-  }
-}
-
-// Repeat speakers are seldom waiting, so some calls are aimed at them.
-fn random_call(edit rng: random.Rng, delegates: [Delegate]) -> Text {
-  repeaters = delegates.filter(each => each.ticket is not none and each.turns > 0)
-  if rng.below(2) == 0 and rng.choice(repeaters) is some(chosen) { return "call {chosen.card}" }
-  "call d{rng.below(6)}"
-}
-
-// Timed speeches are short and partly protected, so commands for random desks would seldom
-// interrupt one. Some of these are aimed at a speaker.
-fn random_timed_command(edit rng: random.Rng, delegates: [Delegate]) -> Text {
+  desk = 1 + rng.below(model.desks + 1)  // This may be one that the hall doesn't have.
+  other_desk = 1 + rng.below(model.desks)
   speakers = delegates.filter(each => each.role is :speaking).filter_map(each => each.desk)
-  speaker = rng.choice(speakers) else 1
-  match rng.below(40) {
-    0 => random_timing(edit rng)
-    1 => "grace {speaker} {1 + rng.below(3)}"
-    2..=5 => "interject {1 + rng.below(model.desks)} {speaker}"
-    6..=7 => "accept {speaker}"
-    else => random_command(edit rng)
+  speaker_desk = rng.choice(speakers) else 1
+  match move {
+    :issue => "issue {card} {model.sides[rng.below(3)]}"
+    :insert => "insert {desk} {card}"
+    :remove | :speak | :withdraw | :stop => "{move.name} {desk}"
+    :next | :reset => "{move.name}"
+    :interject | :accept | :decline => {
+      if rng.below(2) == 0 { "{move.name} {desk}" } else { "{move.name} {desk} {other_desk}" }
+    }
+    :chair => if rng.below(2) == 0 { "chair on" } else { "chair off" }
+    :extend => "extend {card} {1 + rng.below(5)}"
+    :timing => random_timing(edit rng)
+    :grace => "grace {speaker_desk} {1 + rng.below(3)}"
+    :offer_to_speaker => "interject {other_desk} {speaker_desk}"
+    :accept_as_speaker => "accept {speaker_desk}"
+    :call => "call {card}"
+    :call_repeater => {
+      repeaters = delegates.filter(each => each.ticket is not none and each.turns > 0)
+      "call {rng.choice(repeaters)?.card else card}"
+    }
   }
 }
 
@@ -58,6 +70,8 @@ fn random_timing(edit rng: random.Rng) -> Text {
   longest_protection = if rng.below(4) == 0 { limit } else { limit / 3 }
   "timing {limit} {rng.below(limit + 1)} {rng.below(longest_protection + 1)}"
 }
+
+// ## Following events
 
 // A console that only asks for events. It keeps each line, and the time of its event.
 type Follower { seen: Int = 0, lines: Map<Text, (Int, Text)> = Map() }
@@ -102,36 +116,16 @@ fn Follower.status(self, now: Int) -> List<Text> {
 
 fn whole(word: Str) -> Int { word.to_int() else panic("{word} isn't a number") }
 
-test "the status, a plain model and a console that follows events all agree" (seed: u64) {
-  _ = play_random_debate(seed, each(2..=5), each(0, 1, 3), each(false, true))
-}
-
-test "they agree when the chair calls by name too" (seed: u64) {
-  _ = play_random_debate(seed, each(2, 4), each(1, 3), each(false, true), has_calls: true)
-}
-
-test "random debates get far enough to meet every refusal that a small hall can give" {
-  is_timed = each(false, true)
-  var refusals = Set<Text>()
-  for seed in 0..20 {
-    refusals.add_all(play_random_debate(u64(seed), 4, 3, is_timed))
-    refusals.add_all(play_random_debate(u64(seed), 4, 1, is_timed))
-    refusals.add_all(play_random_debate(u64(seed), 4, 3, is_timed, has_calls: true))
-  }
-
-  missed = chamber.Refusal.all.filter(refusal => not refusals.has("error {refusal.name}"))
-  expect missed
-    == if is_timed { [:too_many_cards] } else { [:too_many_cards, :protected_time, :not_timed] }
-}
+// ## Playing
 
 // Checks every step against the model, and returns the replies that were refusals.
 fn play_random_debate(
   seed: u64,
   microphones: chamber.MicrophoneCount,
   max_interjections: chamber.InterjectionCount,
-  is_timed: Bool,
-  has_calls: Bool = false,
+  topics: [Topic],
 ) -> Set<Text> {
+  moves = Move.all.filter(move => topics.has(move.topic))
   var refusals = Set<Text>()
   var state = TestState.new(Setup {
     desks: model.desks,
@@ -161,14 +155,7 @@ fn play_random_debate(
         expect follower.status(plain.seconds * 1000) == plain.status()
       }
     } else {
-      command = if has_calls and rng.below(10) == 0 {
-        random_call(edit rng, state.delegates())
-      } else if is_timed {
-        random_timed_command(edit rng, state.delegates())
-      } else {
-        random_command(edit rng)
-      }
-
+      command = random_command(edit rng, moves, state.delegates())
       reply = state.say(command)
       expect (command, reply.starts_with("ok")) == (command, plain.obey(command))
       if reply.starts_with("error") { refusals.add(reply) }
@@ -184,4 +171,33 @@ fn play_random_debate(
   }
 
   refusals
+}
+
+const untimed: List<Topic> = [:basics]
+const timed: List<Topic> = [:basics, :timing]
+
+test "the status, a plain model and a console that follows events all agree" (seed: u64) {
+  _ = play_random_debate(seed, each(2..=5), each(0, 1, 3), each(untimed, timed))
+}
+
+test "they agree when the chair calls by name too" (seed: u64) {
+  _ = play_random_debate(seed, each(2, 4), each(1, 3), each(untimed, timed) + [:calls])
+}
+
+test "random debates get far enough to meet every refusal that a small hall can give" {
+  topics = each(untimed, timed)
+  var refusals = Set<Text>()
+  for seed in 0..20 {
+    refusals.add_all(play_random_debate(u64(seed), 4, 3, topics))
+    refusals.add_all(play_random_debate(u64(seed), 4, 1, topics))
+    refusals.add_all(play_random_debate(u64(seed), 4, 3, topics + [:calls]))
+  }
+
+  missed = chamber.Refusal.all.filter(refusal => not refusals.has("error {refusal.name}"))
+  expect missed
+    == if topics == timed {
+      [:too_many_cards]
+    } else {
+      [:too_many_cards, :protected_time, :not_timed]
+    }
 }
