@@ -1,5 +1,5 @@
 // Examples of offering, accepting and ending interjections.
-import ./state { seated, small_hall, with_ana_called, with_offer }
+import ./state { default_hall, seated, small_hall, with_ana_called, with_offer }
 
 test "an accepted interjection pauses the speaker's clock, and an offer doesn't" {
   var state = with_offer()
@@ -27,6 +27,32 @@ test "interjecting doesn't cost a place in the queue" {
   var state = with_offer()
   state.play("speak 3; speak 5; accept 1; stop 3")
   expect state.show("cy", "light place") == "waiting 1"
+}
+
+test "a delegate with no time left can still interject" {
+  var state = seated(Setup { ..default_hall, allowance: 1000 }, count: 3)
+  state.play("speak 3")
+  expect state.say("next") == "ok cy"
+  state.wait(2s)
+  expect state.say("speak 3") == "error no_time_left"
+
+  state.play("extend ana 60; speak 1")
+  expect state.say("next") == "ok ana"
+  state.play("interject 3; accept 1")
+  expect state.lights("ana") == "paused"
+  expect state.show("cy", "light to turns used left") == "interjecting ana 1 1000 0"
+}
+
+test "a delegate can leave the queue while offering, and join it while interjecting" {
+  var state = seated(default_hall, count: 3)
+  state.play("speak 1")
+  expect state.say("next") == "ok ana"
+  state.play("speak 3; interject 3; withdraw 3")
+  expect state.show("cy", "light to place") == "offering ana -"
+  state.play("accept 1; speak 3")
+  expect state.show("cy", "light place") == "interjecting 1"
+  state.play("stop 3")
+  expect state.show("cy", "light place turns") == "waiting 1 0"
 }
 
 test "an offer that's declined or taken back can't be accepted" {

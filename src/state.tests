@@ -104,7 +104,7 @@ pub const default_hall: Setup = Setup {
   max_interjections: 3,
 }
 
-// Every example has this cast. Each sits at the desk beside their name, and has done nothing yet.
+// Every example has this cast, each at the desk beside their name.
 const cast: List<(Int, Text, Text)> = [
   (1, "ana", "government"),
   (2, "bo", "government"),
@@ -114,11 +114,12 @@ const cast: List<(Int, Text, Text)> = [
   (6, "flo", "government"),
 ]
 
-pub fn seated(setup: Setup = small_hall) -> TestState {
+// The first `count` of the cast are at their desks, and have done nothing yet.
+pub fn seated(setup: Setup = small_hall, count: Size = cast.size) -> TestState {
   var state = TestState.new(setup)
-  for (_, card, side) in cast { state.play("issue {card} {side}") }
+  for (_, card, side) in cast[..count] { state.play("issue {card} {side}") }
 
-  for (desk, card, _) in cast { state.play("insert {desk} {card}") }
+  for (desk, card, _) in cast[..count] { state.play("insert {desk} {card}") }
 
   state
 }
