@@ -87,8 +87,8 @@ spec fn shows(chamber: Chamber, index: Int, row: Row) -> Bool {
   has_right_light = match row.light {
     :off => delegate.role is :listening and delegate.ticket is none
     :waiting => delegate.role is :listening and delegate.ticket is not none
-    :speaking => delegate.role is :speaking and not is_paused
-    :paused => delegate.role is :speaking and is_paused
+    :speaking => delegate.role is :speaking(_) and not is_paused
+    :paused => delegate.role is :speaking(_) and is_paused
     :offering => delegate.role is :offering(_)
     :interjecting => delegate.role is :interjecting(_, _)
   }
@@ -99,14 +99,15 @@ spec fn shows(chamber: Chamber, index: Int, row: Row) -> Bool {
   }
 
   has_right_addressee = match delegate.role {
-    :listening | :speaking => row.to is none and row.until is none
+    :listening | :speaking(_) => row.to is none and row.until is none
     :offering(to) => row.to == chamber.delegates[to].card and row.until is none
     :interjecting(to, until) => row.to == chamber.delegates[to].card and row.until == until
   }
 
   has_right_countdown = if row.countdown is some(countdown) {
     is_making_timed_speech(delegate)
-      and countdown.cutoff - delegate.used == remaining_time(delegate)
+      and delegate.role is :speaking(speech)
+      and countdown.cutoff - delegate.used == remaining_time(delegate, speech)
       and countdown.has_warning == is_in_warning_time(delegate)
       and countdown.is_protected == is_in_protected_time(delegate)
   } else {
@@ -262,18 +263,19 @@ fn row(chamber: Chamber, index: Size, place: Size?) -> Row {
 }
 
 fn countdown(delegate: Delegate) -> Countdown? {
-  if delegate.current_timing() is none { return none }
+  :speaking(speech) = delegate.role else return none
+  if speech.timing is none { return none }
   Countdown {
-    cutoff: delegate.cutoff(),
-    has_warning: delegate.has_warning(),
-    is_protected: delegate.is_protected(),
+    cutoff: speech.cutoff(delegate),
+    has_warning: speech.has_warning(delegate),
+    is_protected: speech.is_protected(delegate),
   }
 }
 
 fn light(delegate: Delegate, is_clock_running: Bool) -> Light {
   match delegate.role {
     :listening => if delegate.ticket is none { :off } else { :waiting }
-    :speaking => if is_clock_running { :speaking } else { :paused }
+    :speaking(_) => if is_clock_running { :speaking } else { :paused }
     :offering(_) => :offering
     :interjecting(_, _) => :interjecting
   }

@@ -2,7 +2,7 @@
 // a Chamber through its methods. A method that refuses a command changes nothing.
 part cards, queue, floor, clocks, interjections, timing
 
-import ./delegate { Card, Delegate, Grant, Millis, Role, Side, Timing, following, is_ahead }
+import ./delegate { Card, Delegate, Grant, Millis, Role, Side, Speech, Timing, following, is_ahead }
 
 pub const max_cards = 1000
 
@@ -60,7 +60,7 @@ pub type Chamber {
   side_in_turn: Side = :government,  // The side that's called next, if it has anyone ready.
 }
   // Each speech holds a channel, paused or not, and they always leave one for the chair.
-  claim @delegates.count(delegate => delegate.role is :speaking) + 1 <= @setup.microphones
+  claim @delegates.count(delegate => delegate.role is :speaking(_)) + 1 <= @setup.microphones
 
   claim every method { @setup == old @setup }
 
@@ -104,14 +104,18 @@ pub type Chamber {
       (@delegates[i].used == was.used or @now > old @now)
         and @delegates[i].turns
           == was.turns
-            + if was.role is not :speaking and @delegates[i].role is :speaking { 1 } else { 0 }
+            + if was.role is not :speaking(_) and @delegates[i].role is :speaking(_) {
+              1
+            } else {
+              0
+            }
     }
   }
 
   // **First-time speakers.** No method gives a repeat speaker the floor ahead of one on their side.
   claim every method {
     old @delegates.size <= @delegates.size and every i, was in old @delegates {
-      if was.turns > 0 and was.role is not :speaking and @delegates[i].role is :speaking {
+      if was.turns > 0 and was.role is not :speaking(_) and @delegates[i].role is :speaking(_) {
         every other in old @delegates {
           other.side != was.side or other.turns > 0 or other.ticket is none or other.desk is none
         }
@@ -122,7 +126,7 @@ pub type Chamber {
   // **Allowances.** Nobody goes over theirs, and whoever has the floor or is waiting has some left.
   claim every delegate in @delegates { delegate.used <= delegate.allowance }
   claim every delegate in @delegates {
-    if delegate.role is :speaking or delegate.ticket is not none {
+    if delegate.role is :speaking(_) or delegate.ticket is not none {
       delegate.used < delegate.allowance
     }
   }
@@ -130,7 +134,7 @@ pub type Chamber {
   // Nobody speaks for free: whenever a speaker's microphone is open, they use up their allowance.
   claim every method except [reset] {
     old @delegates.size <= @delegates.size and every i, was in old @delegates {
-      if was.role is :speaking and is_microphone_open(old @delegates, i) {
+      if was.role is :speaking(_) and is_microphone_open(old @delegates, i) {
         @delegates[i].used == was.used + (@now - old @now)
       }
     }
@@ -138,19 +142,23 @@ pub type Chamber {
 
   // **Speeches.** None goes on for ever, whatever interjections its speaker accepts.
   claim every delegate in @delegates {
-    if delegate.role is :speaking { @now < latest_end(delegate, @setup) }
+    if delegate.role is :speaking(speech) { @now < latest_end(delegate, speech, @setup) }
   }
 
-  // That's measured from the speech's real start, which nothing moves.
-  claim every method {
+  // A speech starts from the present time, clock and timing, with no grace and no interjections.
+  // Then it stays as it is, but for the one field that each of these methods claims to change.
+  claim every method except [accept_interjection, give_grace] {
     every i, delegate in @delegates {
-      if delegate.role is :speaking {
+      if delegate.role is :speaking(speech) {
         i < old @delegates.size
-          and if old @delegates[i].role is :speaking {
-            delegate.called_at == old @delegates[i].called_at
-              and delegate.used_when_called == old @delegates[i].used_when_called
+          and if old @delegates[i].role is :speaking(earlier) {
+            speech == earlier
           } else {
-            delegate.called_at == @now and delegate.used_when_called == delegate.used
+            speech.called_at == @now
+              and speech.used_when_called == delegate.used
+              and speech.timing == @timing
+              and speech.grace == 0
+              and speech.interjections_taken == 0
           }
       }
     }
@@ -159,65 +167,36 @@ pub type Chamber {
   // All of a speech so far went on the speaker's clock, or on interjections that were counted. So
   // will all of the time until the current one is cut off.
   claim every delegate in @delegates {
-    if delegate.role is :speaking { @now <= accounted_until(delegate, @setup) }
+    if delegate.role is :speaking(speech) { @now <= accounted_until(delegate, speech, @setup) }
   }
   claim every delegate in @delegates {
     if delegate.role is :interjecting(to, until) {
-      to < @delegates.size and until <= accounted_until(@delegates[to], @setup)
+      to < @delegates.size
+        and @delegates[to].role is :speaking(speech)
+        and until <= accounted_until(@delegates[to], speech, @setup)
     }
   }
 
-  // A speech takes no more than its number. Its count begins at zero, and only `accept` changes it.
-  claim every delegate in @delegates { delegate.interjections_taken <= @setup.max_interjections }
-  claim every method except [accept_interjection] {
-    every i, delegate in @delegates {
-      if delegate.role is :speaking {
-        i < old @delegates.size
-          and delegate.interjections_taken
-            == if old @delegates[i].role is :speaking {
-              old @delegates[i].interjections_taken
-            } else {
-              0
-            }
-      }
-    }
-  }
-
-  // **Timed speeches.** A speech takes the timing in force when it starts, and keeps it.
-  claim every method {
-    every i, delegate in @delegates {
-      if delegate.role is :speaking {
-        i < old @delegates.size
-          and delegate.timing
-            == if old @delegates[i].role is :speaking { old @delegates[i].timing } else { @timing }
-      }
-    }
-  }
-
-  // It begins with no grace, and only the chair gives it any.
-  claim every method except [give_grace] {
-    every i, delegate in @delegates {
-      if delegate.role is :speaking {
-        i < old @delegates.size
-          and delegate.grace
-            == if old @delegates[i].role is :speaking { old @delegates[i].grace } else { 0 }
-      }
-    }
-  }
-
-  // Whoever has the floor has some time remaining.
+  // A speech takes no more than its number of interjections.
   claim every delegate in @delegates {
-    if delegate.role is :speaking { spoken_time(delegate) >= 0 and remaining_time(delegate) > 0 }
+    if delegate.role is :speaking(speech) { speech.interjections_taken <= @setup.max_interjections }
+  }
+
+  // **Timed speeches.** Whoever has the floor has some time remaining.
+  claim every delegate in @delegates {
+    if delegate.role is :speaking(speech) {
+      spoken_time(delegate, speech) >= 0 and remaining_time(delegate, speech) > 0
+    }
   }
 
   // Their microphone is never open for longer than the limit plus any grace, up to and including
   // the moment when it closes.
   claim every method {
     every i, was in old @delegates {
-      if was.role is :speaking
-          and was.timing is some(timing)
+      if was.role is :speaking(speech)
+          and speech.timing is some(timing)
           and is_microphone_open(old @delegates, i) {
-        spoken_time(was) + (@now - old @now) <= timing.limit + was.grace
+        spoken_time(was, speech) + (@now - old @now) <= timing.limit + speech.grace
       }
     }
   }
@@ -232,7 +211,7 @@ pub type Chamber {
   // **Interjections.** None outlasts its speech, or its time limit.
   claim every delegate in @delegates {
     if delegate.addressee() is some(to) {
-      to < @delegates.size and @delegates[to].role is :speaking
+      to < @delegates.size and @delegates[to].role is :speaking(_)
     }
   }
   claim every delegate in @delegates {
@@ -270,8 +249,8 @@ pub type Chamber {
   // **The floor.** Only the chair's call starts a speech.
   claim every method except [call_next, call_by_name, start_speech] {
     every i, delegate in @delegates {
-      if delegate.role is :speaking {
-        i < old @delegates.size and old @delegates[i].role is :speaking
+      if delegate.role is :speaking(_) {
+        i < old @delegates.size and old @delegates[i].role is :speaking(_)
       }
     }
   }
@@ -287,13 +266,19 @@ pub type Chamber {
     reset,
   ] {
     old @delegates.size <= @delegates.size and every i, was in old @delegates {
-      if was.role is :speaking | :interjecting(_, _) { @delegates[i].role == was.role }
+      match was.role {
+        :speaking(_) => @delegates[i].role is :speaking(_)
+        :interjecting(_, _) => @delegates[i].role == was.role
+        :listening | :offering(_) => true
+      }
     }
   }
 
   // No microphone is left open at an empty desk, and a speaker isn't also in the queue.
   claim every delegate in @delegates { delegate.role is :listening or delegate.desk is not none }
-  claim every delegate in @delegates { delegate.role is not :speaking or delegate.ticket is none }
+  claim every delegate in @delegates {
+    delegate.role is not :speaking(_) or delegate.ticket is none
+  }
 
   // **The queue.** No two requests tie, and the next ticket is later than all of theirs.
   claim every delegate in @delegates {

@@ -2,7 +2,7 @@
 part of chamber
 
 pub fn Chamber.is_clock_running(self, index: Size) -> Bool {
-  @delegates[index].role is :speaking
+  @delegates[index].role is :speaking(_)
     and not @delegates.any(other => other.role is :interjecting(to, _) and to == index)
 }
 
@@ -12,15 +12,15 @@ pub spec fn is_interrupted(delegates: [Delegate], speaker: Int) -> Bool {
 
 // A speech may last for the time that its speaker had left, with any extensions since, plus the
 // permitted number of interjections at full length.
-spec fn latest_end(speaker: Delegate, setup: Setup) -> Int {
-  own_time = speaker.allowance - speaker.used_when_called
-  speaker.called_at + own_time + setup.max_interjections * setup.interjection
+spec fn latest_end(speaker: Delegate, speech: Speech, setup: Setup) -> Int {
+  own_time = speaker.allowance - speech.used_when_called
+  speech.called_at + own_time + setup.max_interjections * setup.interjection
 }
 
 // How far a speech would have got if each of its interjections had run to full length.
-spec fn accounted_until(speaker: Delegate, setup: Setup) -> Int {
-  own_time = speaker.used - speaker.used_when_called
-  speaker.called_at + own_time + speaker.interjections_taken * setup.interjection
+spec fn accounted_until(speaker: Delegate, speech: Speech, setup: Setup) -> Int {
+  own_time = speaker.used - speech.used_when_called
+  speech.called_at + own_time + speech.interjections_taken * setup.interjection
 }
 
 // Moves on to `time`, or to the first moment before it at which time changes anything but a clock.
@@ -36,7 +36,7 @@ pub fn Chamber.step_toward(edit self, time: Millis) {
     @delegates[i] == Delegate {
       ..was,
       used: was.used
-        + if was.role is :speaking and not is_interrupted(old @delegates, i) {
+        + if was.role is :speaking(_) and not is_interrupted(old @delegates, i) {
           @now - old @now
         } else {
           0
@@ -47,8 +47,8 @@ pub fn Chamber.step_toward(edit self, time: Millis) {
 
   // Time takes the floor only from those who have none remaining.
   claim every i, was in old @delegates {
-    (@delegates[i].role is :speaking)
-      == (was.role is :speaking and remaining_time(@delegates[i]) != 0)
+    (@delegates[i].role is :speaking(_))
+      == (was.role is :speaking(speech) and remaining_time(@delegates[i], speech) != 0)
   }
 
   // No step goes past a moment when a warning or protection begins or ends, so each is published
@@ -62,7 +62,7 @@ pub fn Chamber.step_toward(edit self, time: Millis) {
 
   // **Speeches.** Even one that ends in this step hasn't overrun.
   claim every was in old @delegates {
-    if was.role is :speaking { @now <= latest_end(was, @setup) }
+    if was.role is :speaking(speech) { @now <= latest_end(was, speech, @setup) }
   }
 
   // An interjection goes on until its time is up.
@@ -78,7 +78,7 @@ pub fn Chamber.step_toward(edit self, time: Millis) {
   // An offer stands for as long as its speech goes on unprotected, and then it lapses.
   claim every i, was in old @delegates {
     if was.role is :offering(to) {
-      is_standing = @delegates[to].role is :speaking and not is_in_protected_time(@delegates[to])
+      is_standing = @delegates[to].role is :speaking(_) and not is_in_protected_time(@delegates[to])
       @delegates[i].role == if is_standing { was.role } else { :listening }
     }
   }
@@ -93,8 +93,8 @@ pub fn Chamber.step_toward(edit self, time: Millis) {
 fn Chamber.time_until_change(self, limit: Millis) -> Millis {
   claim result <= limit and (result > 0 or limit == 0)
   claim every i, delegate in @delegates {
-    if @is_clock_running(i) {
-      delegate.used + result <= delegate.allowance and result <= delegate.time_until_change()
+    if delegate.role is :speaking(speech) and @is_clock_running(i) {
+      delegate.used + result <= delegate.allowance and result <= speech.time_until_change(delegate)
     }
   }
 
@@ -104,7 +104,10 @@ fn Chamber.time_until_change(self, limit: Millis) -> Millis {
 
   var soonest = limit
   for index, delegate in @delegates {
-    if @is_clock_running(index) { soonest = min(soonest, delegate.time_until_change()) }
+    if delegate.role is :speaking(speech) and @is_clock_running(index) {
+      soonest = min(soonest, speech.time_until_change(delegate))
+    }
+
     if delegate.role is :interjecting(_, until) { soonest = min(soonest, until - @now) }
   }
 
@@ -113,9 +116,9 @@ fn Chamber.time_until_change(self, limit: Millis) -> Millis {
 
 fn Chamber.delegate_after(self, index: Size, elapsed: Millis) -> Delegate {
   var delegate = copy @delegates[index]
-  if @is_clock_running(index) {
+  if @delegates[index].role is :speaking(speech) and @is_clock_running(index) {
     delegate.used += elapsed
-    if delegate.used == delegate.cutoff() { delegate.role = :listening }
+    if delegate.used == speech.cutoff(delegate) { delegate.role = :listening }
   }
 
   if delegate.role is :interjecting(_, until) and until == @now + elapsed {

@@ -30,10 +30,23 @@ pub table following(side: Side) -> Side {
   :crossbench => :government
 }
 
+// One speech, from the chair's call until it ends. Its clock is its speaker's.
+pub data Speech {
+  called_at: ProofOnly<Millis>,
+  used_when_called: Millis,       // What its speaker's clock read when it began.
+  timing: Timing?,                // The timing that was in force then.
+  grace: Millis = 0,              // What the chair has added to its limit.
+  interjections_taken: Size = 0,  // How many offers its speaker has accepted.
+}
+
 // What a delegate is doing now. Their place in the queue is separate from this. A speaker stays
 // `speaking` while an interjection has them paused.
 // `to` is the index of the speaker whom they want to interrupt, or are interrupting.
-pub type Role = listening | speaking | offering(to: Size) | interjecting(to: Size, until: Millis)
+pub type Role =
+  | listening
+  | speaking(Speech)
+  | offering(to: Size)
+  | interjecting(to: Size, until: Millis)
 
 pub data Delegate {
   card: Card,
@@ -41,52 +54,44 @@ pub data Delegate {
   desk: Int? = none,  // The desk that the card is in.
   role: Role = :listening,
   used: Millis = 0,
-  allowance: Millis,              // For the whole debate, however many turns they take.
-  turns: Size = 0,                // How many times the chair has called them.
-  interjections_taken: Size = 0,  // How many offers they've accepted in their latest speech.
+  allowance: Millis,  // For the whole debate, however many turns they take.
+  turns: Size = 0,    // How many times the chair has called them.
+
   // They have one while they're in the queue. Later requests get higher ones.
   ticket: Size? = none,
-
-  // When their latest speech began, how much they had used by then, and the timing that it took.
-  called_at: ProofOnly<Millis> = proof_only(0),
-  used_when_called: Millis = 0,
-  timing: Timing? = none,
-  grace: Millis = 0,  // What the chair has added to that speech's limit.
 }
 
-// Returns none unless they're making a timed speech, paused or not.
-pub fn Delegate.current_timing(self) -> Timing? {
-  if @role is :speaking { @timing } else { none }
+// Returns what the speaker's clock will read when time ends the speech.
+pub fn Speech.cutoff(self, speaker: Delegate) -> Millis {
+  timing = @timing else return speaker.allowance
+  min(@used_when_called + timing.limit + @grace, speaker.allowance)
 }
 
-// Returns what their clock will read when time ends their speech.
-pub fn Delegate.cutoff(self) -> Millis {
-  timing = @timing else return @allowance
-  min(@used_when_called + timing.limit + @grace, @allowance)
+pub fn Speech.has_warning(self, speaker: Delegate) -> Bool {
+  @timing is some(timing) and @cutoff(speaker) - speaker.used <= timing.warn
 }
 
-pub fn Delegate.has_warning(self) -> Bool {
-  @current_timing() is some(timing) and @cutoff() - @used <= timing.warn
+pub fn Speech.is_protected(self, speaker: Delegate) -> Bool {
+  timing = @timing else return false
+  speaker.used - @used_when_called < timing.protect
+    or @cutoff(speaker) - speaker.used <= timing.protect
 }
 
-pub fn Delegate.is_protected(self) -> Bool {
-  timing = @current_timing() else return false
-  @used - @used_when_called < timing.protect or @cutoff() - @used <= timing.protect
-}
-
-pub fn Delegate.takes_interjections(self) -> Bool { @role is :speaking and not @is_protected() }
-
-// Returns how long a speaker's clock can run before their speech ends, or their warning or their
+// Returns how long the speaker's clock can run before the speech ends, or its warning or its
 // protection may change.
-pub fn Delegate.time_until_change(self) -> Millis {
-  remaining = @cutoff() - @used
+pub fn Speech.time_until_change(self, speaker: Delegate) -> Millis {
+  remaining = @cutoff(speaker) - speaker.used
   timing = @timing else return remaining
-  spoken = @used - @used_when_called
+  spoken = speaker.used - @used_when_called
   var soonest = remaining
   if spoken < timing.protect { soonest = min(soonest, timing.protect - spoken) }
   if remaining > timing.protect { soonest = min(soonest, remaining - timing.protect) }
   if remaining > timing.warn { soonest = min(soonest, remaining - timing.warn) }
   soonest
+}
+
+pub fn Delegate.takes_interjections(self) -> Bool {
+  @role is :speaking(speech) and not speech.is_protected(self)
 }
 
 // Whether the chair could call them now. A delegate whose card is out keeps their place, but has no
@@ -105,7 +110,7 @@ pub spec fn is_ahead(one: Delegate, other: Delegate) -> Bool {
 // Returns the speaker that they're interjecting on, or have offered to.
 pub fn Delegate.addressee(self) -> Size? {
   match @role {
-    :listening | :speaking => none
+    :listening | :speaking(_) => none
     :offering(to) | :interjecting(to, _) => to
   }
 }

@@ -21,7 +21,7 @@ pub fn Chamber.call_next(edit self) -> Card {
   claim if succeeds {
     (old self).next_speaker() is some(next)
       and result == old @delegates[next].card
-      and @delegates[next].role is :speaking
+      and @delegates[next].role is :speaking(_)
       and @delegates[next].turns == old @delegates[next].turns + 1
       and every i, was in old @delegates { i == next or @delegates[i] == was }
   }
@@ -66,7 +66,7 @@ pub fn Chamber.call_by_name(edit self, card: Card) {
   // else changes.
   claim every i, was in old @delegates {
     if succeeds and was.card == card {
-      @delegates[i].role is :speaking
+      @delegates[i].role is :speaking(_)
         and @delegates[i].ticket is none
         and @delegates[i].turns == was.turns + 1
         and calls_until(was.side, @side_in_turn) == 2
@@ -86,7 +86,7 @@ pub fn Chamber.call_by_name(edit self, card: Card) {
 
   holder = @holder_of(card)
   delegate = @delegates[holder]
-  if delegate.role is :speaking { fail Refusal.already_speaking }
+  if delegate.role is :speaking(_) { fail Refusal.already_speaking }
   if delegate.ticket is none { fail Refusal.not_waiting }
   if delegate.desk is none { fail Refusal.no_card }
   @check_channel()
@@ -102,7 +102,7 @@ fn Chamber.has_first_timer_ready(self, side: Side) -> Bool {
 }
 
 fn Chamber.check_channel(self) {
-  speeches = @delegates.count(delegate => delegate.role is :speaking)
+  speeches = @delegates.count(delegate => delegate.role is :speaking(_))
   if speeches >= @setup.microphones - 1 { fail Refusal.no_channel }
 }
 
@@ -113,14 +113,14 @@ fn Chamber.start_speech(edit self, index: Size) {
   proved require not would_pass_first_timer(@delegates, @delegates[index])
 
   edit speaker = @delegates[index]
-  speaker.role = :speaking
+  speaker.role = :speaking(Speech {
+    called_at: proof_only(@now),
+    used_when_called: speaker.used,
+    timing: @timing,
+  })
+
   speaker.ticket = none
   speaker.turns += 1
-  speaker.interjections_taken = 0
-  speaker.called_at = proof_only(@now)
-  speaker.used_when_called = speaker.used
-  speaker.timing = @timing
-  speaker.grace = 0
   @side_in_turn = following(speaker.side)
 }
 
@@ -130,7 +130,7 @@ spec fn is_waiting_at_desk(delegate: Delegate) -> Bool {
 }
 
 spec fn has_free_channel(delegates: [Delegate], setup: Setup) -> Bool {
-  delegates.count(delegate => delegate.role is :speaking) + 1 < setup.microphones
+  delegates.count(delegate => delegate.role is :speaking(_)) + 1 < setup.microphones
 }
 
 spec fn would_pass_first_timer(delegates: [Delegate], speaker: Delegate) -> Bool {
@@ -173,7 +173,7 @@ spec fn role_after_silencing(delegates: [Delegate], delegate: Delegate, desk: In
 pub spec fn is_microphone_open(delegates: [Delegate], index: Int) -> Bool {
   0 <= index < delegates.size and match delegates[index].role {
     :listening | :offering(_) => false
-    :speaking => not is_interrupted(delegates, index)
+    :speaking(_) => not is_interrupted(delegates, index)
     :interjecting(_, _) => true
   }
 }
@@ -189,10 +189,10 @@ pub proof fn microphones_keep_to_the_limit(chamber: Chamber) {
   // Each open microphone is on the channel of some speech, and no two are on the same one.
   delegates = chamber.delegates
   open = range_list(0, delegates.size).filter(i => is_microphone_open(delegates, i))
-  speakers = range_list(0, delegates.size).filter(i => delegates[i].role is :speaking)
+  speakers = range_list(0, delegates.size).filter(i => delegates[i].role is :speaking(_))
   prove open.all_distinct(i => i)
   prove every i in 0..delegates.size {
-    if delegates[i].role is :speaking { speakers.has(i) }
+    if delegates[i].role is :speaking(_) { speakers.has(i) }
   }
 
   pigeonhole(open, i => channel_holder(delegates, i), speakers)

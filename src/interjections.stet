@@ -8,7 +8,7 @@ pub fn Chamber.offer_interjection(edit self, desk: Int, speaker_desk: Int?) {
   claim succeeds
     == ((old @delegates).any(was => was.desk == desk and was.role is :listening)
       and any speaker in 0..@delegates.size {
-        is_meant(old @delegates, speaker, :speaking, speaker_desk)
+        is_meant(old @delegates, speaker, :speaker, speaker_desk)
           and not is_in_protected_time(old @delegates[speaker])
       })
 
@@ -16,7 +16,7 @@ pub fn Chamber.offer_interjection(edit self, desk: Int, speaker_desk: Int?) {
     every i, was in old @delegates {
       if was.desk == desk {
         @delegates[i].role is :offering(speaker)
-          and is_meant(old @delegates, speaker, :speaking, speaker_desk)
+          and is_meant(old @delegates, speaker, :speaker, speaker_desk)
       } else {
         @delegates[i] == was
       }
@@ -27,11 +27,11 @@ pub fn Chamber.offer_interjection(edit self, desk: Int, speaker_desk: Int?) {
   match @delegates[occupant].role {
     :listening => {}
     :offering(_) => fail Refusal.already_offering
-    :speaking | :interjecting(_, _) => fail Refusal.already_speaking
+    :speaking(_) | :interjecting(_, _) => fail Refusal.already_speaking
   }
 
-  speaker = @choose(:speaking, speaker_desk) else fail Refusal.no_speaker
-  if @delegates[speaker].is_protected() { fail Refusal.protected_time }
+  speaker = @choose(:speaker, speaker_desk) else fail Refusal.no_speaker
+  if not @delegates[speaker].takes_interjections() { fail Refusal.protected_time }
   @delegates[occupant].role = :offering(speaker)
 }
 
@@ -53,26 +53,30 @@ pub fn Chamber.accept_interjection(edit self, desk: Int, offerer_desk: Int?) {
     is_answered(old @delegates, i, desk, offerer_desk)
       and old @delegates[i].role is :offering(speaker)
       and not is_interrupted(old @delegates, speaker)
-      and old @delegates[speaker].interjections_taken < @setup.max_interjections
+      and old @delegates[speaker].role is :speaking(speech)
+      and speech.interjections_taken < @setup.max_interjections
   }
 
   // Accepting one offer counts as one for this speaker, and lets in nobody else.
   claim every i, was in old @delegates {
     if succeeds and was.desk == desk {
-      @delegates[i] == Delegate { ..was, interjections_taken: was.interjections_taken + 1 }
+      was.role is :speaking(speech)
+        and @delegates[i] == Delegate {
+          ..was,
+          role: :speaking(Speech { ..speech, interjections_taken: speech.interjections_taken + 1 }),
+        }
     } else {
       is_answered(old @delegates, i, desk, offerer_desk) or @delegates[i] == was
     }
   }
 
-  speaker = @speaker_at(desk)
-  offerer = @choose(:offering(speaker), offerer_desk) else fail Refusal.no_offer
+  (speaker, speech) = @speaker_at(desk)
+  offerer = @choose(:offerer(speaker), offerer_desk) else fail Refusal.no_offer
   if not @is_clock_running(speaker) { fail Refusal.already_interrupted }
-  if @delegates[speaker].interjections_taken >= @setup.max_interjections {
-    fail Refusal.too_many_interjections
-  }
+  if speech.interjections_taken >= @setup.max_interjections { fail Refusal.too_many_interjections }
 
-  @delegates[speaker].interjections_taken += 1
+  @delegates[speaker].role =
+    :speaking(Speech { ..speech, interjections_taken: speech.interjections_taken + 1 })
   @delegates[offerer].role = :interjecting(speaker, @now + @setup.interjection)
 }
 
@@ -89,18 +93,25 @@ pub fn Chamber.decline_interjection(edit self, desk: Int, offerer_desk: Int?) {
       }
   }
 
-  speaker = @speaker_at(desk)
-  offerer = @choose(:offering(speaker), offerer_desk) else fail Refusal.no_offer
+  (speaker, _) = @speaker_at(desk)
+  offerer = @choose(:offerer(speaker), offerer_desk) else fail Refusal.no_offer
   @delegates[offerer].role = :listening
 }
 
-// Whether a command means this delegate: they have the role, and they're at the desk that it names,
-// or it names none and nobody else has the role.
-spec fn is_meant(delegates: [Delegate], index: Int, role: Role, desk: Int?) -> Bool {
+// Whom a command's second desk stands for: a speaker, or someone with an offer to this speaker.
+type Party = speaker | offerer(to: Size)
+
+spec fn is_party(delegate: Delegate, party: Party) -> Bool {
+  if party is :offerer(to) { delegate.role == :offering(to) } else { delegate.role is :speaking(_) }
+}
+
+// Whether a command means this delegate: they're such a party, and they're at the desk that it
+// names, or it names none and nobody else is one.
+spec fn is_meant(delegates: [Delegate], index: Int, party: Party, desk: Int?) -> Bool {
   0 <= index < delegates.size
-    and delegates[index].role == role
+    and is_party(delegates[index], party)
     and if desk is none {
-      every i, other in delegates { i == index or other.role != role }
+      every i, other in delegates { i == index or not is_party(other, party) }
     } else {
       delegates[index].desk == desk
     }
@@ -112,30 +123,37 @@ spec fn is_answered(delegates: [Delegate], index: Int, desk: Int, offerer_desk: 
     and delegates[index].role is :offering(speaker)
     and speaker < delegates.size
     and delegates[speaker].desk == desk
-    and is_meant(delegates, index, delegates[index].role, offerer_desk)
+    and is_meant(delegates, index, :offerer(speaker), offerer_desk)
 }
 
-fn Chamber.speaker_at(self, desk: Int) -> Size {
+fn Chamber.speaker_at(self, desk: Int) -> (Size, Speech) {
   occupant = @occupant_of(desk)
-  if @delegates[occupant].role is not :speaking { fail Refusal.not_speaking }
-  occupant
+  :speaking(speech) = @delegates[occupant].role else fail Refusal.not_speaking
+  (occupant, speech)
 }
 
-// Returns the delegate at `desk` if they have this role, or with no desk, the only one who has it.
-fn Chamber.choose(self, role: Role, desk: Int?) -> Size? {
+// Returns the delegate at `desk` if they're such a party, or with no desk, the only one who is.
+fn Chamber.choose(self, party: Party, desk: Int?) -> Size? {
   claim if succeeds and result is some(chosen) {
-    is_meant(@delegates, chosen, role, desk)
+    is_meant(@delegates, chosen, party, desk)
   } else {
-    every i in 0..@delegates.size { not is_meant(@delegates, i, role, desk) }
+    every i in 0..@delegates.size { not is_meant(@delegates, i, party, desk) }
   }
 
   if desk is some(named) {
     occupant = @occupant_of(named)
-    return if @delegates[occupant].role == role { occupant } else { none }
+    return if party.includes(@delegates[occupant]) { occupant } else { none }
   }
 
-  if @delegates.count(delegate => delegate.role == role) > 1 { fail Refusal.which_desk }
-  @delegates.find_where(delegate => delegate.role == role)
+  if @delegates.count(delegate => party.includes(delegate)) > 1 { fail Refusal.which_desk }
+  @delegates.find_where(delegate => party.includes(delegate))
+}
+
+fn Party.includes(self, delegate: Delegate) -> Bool {
+  match self {
+    :speaker => delegate.role is :speaking(_)
+    :offerer(speaker) => delegate.role is :offering(to) and to == speaker
+  }
 }
 
 // Ends the offers and interjections whose speakers no longer have the floor, or are now protected.
@@ -147,7 +165,8 @@ fn end_lapsed_interjections(edit delegates: List<Delegate>) {
   claim delegates.size == old delegates.size
   claim every i, was in old delegates {
     if was.addressee() is some(to)
-        and (old delegates[to].role is not :speaking or is_in_protected_time(old delegates[to])) {
+        and (old delegates[to].role is not :speaking(_)
+          or is_in_protected_time(old delegates[to])) {
       delegates[i] == Delegate { ..was, role: :listening }
     } else {
       delegates[i] == was

@@ -7,7 +7,7 @@ pub fn Chamber.request_to_speak(edit self, desk: Int) {
   claim succeeds == any was in old @delegates {
     was.desk == desk
       and was.ticket is none
-      and was.role is not :speaking
+      and was.role is not :speaking(_)
       and was.used < was.allowance
   }
 
@@ -27,7 +27,7 @@ pub fn Chamber.request_to_speak(edit self, desk: Int) {
 
   edit delegate = @delegates[@occupant_of(desk)]
   if delegate.ticket is not none { fail Refusal.already_waiting }
-  if delegate.role is :speaking { fail Refusal.already_speaking }
+  if delegate.role is :speaking(_) { fail Refusal.already_speaking }
   if delegate.used == delegate.allowance { fail Refusal.no_time_left }
   delegate.ticket = @next_ticket
   @next_ticket += 1

@@ -40,7 +40,7 @@ fn random_command(edit rng: random.Rng, moves: [Move], delegates: [Delegate]) ->
   card = "d{rng.below(6)}"
   desk = 1 + rng.below(model.desks + 1)  // This may be one that the hall doesn't have.
   other_desk = 1 + rng.below(model.desks)
-  speakers = delegates.filter(each => each.role is :speaking).filter_map(each => each.desk)
+  speakers = delegates.filter(each => each.role is :speaking(_)).filter_map(each => each.desk)
   speaker_desk = rng.choice(speakers) else 1
   match move {
     :issue => "issue {card} {model.sides[rng.below(3)]}"

@@ -78,6 +78,11 @@ fn State.advance_to(edit self, time: Millis) {
       and was.used <= current.used <= was.used + (@chamber.now - old @chamber.now)
   }
 
+  // A speech that's still going on is as it was.
+  claim every i, was in old @chamber.delegates {
+    if @chamber.delegates[i].role is :speaking(_) { @chamber.delegates[i].role == was.role }
+  }
+
   // **Events.** Each step is published before the next, so no change is lost or dated late.
   claim before Chamber.step_toward(current, _) {
     not Chamber.step_toward called or last Feed.publish(chamber: current) returned _
