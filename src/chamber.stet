@@ -59,9 +59,7 @@ pub type Chamber {
   next_ticket: Size = 0,
   side_in_turn: Side = :government,  // The side that's called next, if it has anyone ready.
 }
-  // Each speech holds a channel, paused or not, and they always leave one for the chair.
-  claim @delegates.count(delegate => delegate.role is :speaking(_)) + 1 <= @setup.microphones
-
+  // ## The whole chamber
   claim every method { @setup == old @setup }
 
   // A command that's refused changes nothing.
@@ -69,52 +67,90 @@ pub type Chamber {
     if fails { self == old self }
   }
 
+  // No delegate is ever dropped, and only `issue` adds one. So an index from before a method is
+  // still good after it, which the claims below rely on when they compare the two.
+  claim every method { old @delegates.size <= @delegates.size }
+  claim every method except [issue_card] { @delegates.size == old @delegates.size }
+
+  // ## The chair and the channels
+
   // Nothing but the chair's own switch silences the chair.
   claim every method except [switch_chair] { @chair_is_on == old @chair_is_on }
 
-  // The timing stays as the chair set it, even at a reset.
-  claim every method except [set_timing] { @timing == old @timing }
+  // Each speech holds a channel, paused or not, and they always leave one for the chair.
+  claim @delegates.count(delegate => delegate.role is :speaking(_)) + 1 <= @setup.microphones
 
-  // A card is never cancelled, and keeps its name and its side.
+  // No microphone is left open at an empty desk.
+  claim every delegate in @delegates { delegate.role is :listening or delegate.desk is not none }
+
+  // ## Cards and desks
+
+  // A card keeps its name and its side.
   claim every method {
-    old @delegates.size <= @delegates.size and every i, was in old @delegates {
+    every i, was in old @delegates {
       @delegates[i].card == was.card and @delegates[i].side == was.side
     }
   }
-  claim every method except [issue_card] { @delegates.size == old @delegates.size }
 
-  // A card stays where it is until someone moves it.
-  claim every method except [insert_card, remove_card] {
-    old @delegates.size <= @delegates.size
-      and every i, was in old @delegates { @delegates[i].desk == was.desk }
+  // A card belongs to one delegate.
+  claim every i in 0..@delegates.size {
+    every j in 0..@delegates.size { i == j or @delegates[i].card != @delegates[j].card }
   }
 
-  // Only the chair changes an allowance.
-  claim every method except [extend_allowance, reset] {
-    old @delegates.size <= @delegates.size
-      and every i, was in old @delegates { @delegates[i].allowance == was.allowance }
+  // A card is in one of the hall's desks or in none, and a desk holds one card at most.
+  claim every delegate in @delegates {
+    if delegate.desk is some(desk) { 1 <= desk <= @setup.desks }
   }
-
-  // No button moves the time, which would let it past the next claim.
-  claim every method except [step_toward] { @now == old @now }
-
-  // No button wins back time or a first turn, and none costs anybody time. A speech is one turn.
-  claim every method except [reset] {
-    old @delegates.size <= @delegates.size and every i, was in old @delegates {
-      (@delegates[i].used == was.used or @now > old @now)
-        and @delegates[i].turns
-          == was.turns
-            + if was.role is not :speaking(_) and @delegates[i].role is :speaking(_) {
-              1
-            } else {
-              0
-            }
+  claim every i in 0..@delegates.size {
+    every j in 0..@delegates.size {
+      i == j or @delegates[i].desk is none or @delegates[i].desk != @delegates[j].desk
     }
   }
 
-  // **First-time speakers.** No method gives a repeat speaker the floor ahead of one on their side.
+  // A card stays where it is until someone moves it.
+  claim every method except [insert_card, remove_card] {
+    every i, was in old @delegates { @delegates[i].desk == was.desk }
+  }
+
+  // ## The queue
+
+  // No two requests tie, and the next ticket is later than all of theirs.
+  claim every delegate in @delegates {
+    if delegate.ticket is some(ticket) { ticket < @next_ticket }
+  }
+  claim every i in 0..@delegates.size {
+    every j in 0..@delegates.size {
+      i == j or @delegates[i].ticket is none or @delegates[i].ticket != @delegates[j].ticket
+    }
+  }
+
+  // A request stands until it's withdrawn or called, and only the speak button makes one.
+  claim every method except [
+    request_to_speak,
+    withdraw_request,
+    call_next,
+    call_by_name,
+    start_speech,
+    reset,
+  ] {
+    every i, delegate in @delegates {
+      delegate.ticket == if i < old @delegates.size { old @delegates[i].ticket } else { none }
+    }
+  }
+
+  // A speaker isn't also in the queue.
+  claim every delegate in @delegates {
+    delegate.role is not :speaking(_) or delegate.ticket is none
+  }
+
+  // A side keeps its turn until the chair calls someone.
+  claim every method except [call_next, call_by_name, start_speech, reset] {
+    @side_in_turn == old @side_in_turn
+  }
+
+  // No method gives a repeat speaker the floor ahead of a first-time speaker on their side.
   claim every method {
-    old @delegates.size <= @delegates.size and every i, was in old @delegates {
+    every i, was in old @delegates {
       if was.turns > 0 and was.role is not :speaking(_) and @delegates[i].role is :speaking(_) {
         every other in old @delegates {
           other.side != was.side or other.turns > 0 or other.ticket is none or other.desk is none
@@ -123,7 +159,14 @@ pub type Chamber {
     }
   }
 
-  // **Allowances.** Nobody goes over theirs, and whoever has the floor or is waiting has some left.
+  // ## Clocks and allowances
+
+  // Only the chair changes an allowance.
+  claim every method except [extend_allowance, reset] {
+    every i, was in old @delegates { @delegates[i].allowance == was.allowance }
+  }
+
+  // Nobody goes over their allowance, and whoever has the floor or is waiting has some left.
   claim every delegate in @delegates { delegate.used <= delegate.allowance }
   claim every delegate in @delegates {
     if delegate.role is :speaking(_) or delegate.ticket is not none {
@@ -131,22 +174,44 @@ pub type Chamber {
     }
   }
 
+  // No button moves the time, which would let it past the next claim.
+  claim every method except [step_toward] { @now == old @now }
+
+  // No button wins back time, and none costs anybody time.
+  claim every method except [reset] {
+    every i, was in old @delegates { @delegates[i].used == was.used or @now > old @now }
+  }
+
   // Nobody speaks for free: whenever a speaker's microphone is open, they use up their allowance.
   claim every method except [reset] {
-    old @delegates.size <= @delegates.size and every i, was in old @delegates {
+    every i, was in old @delegates {
       if was.role is :speaking(_) and is_microphone_open(old @delegates, i) {
         @delegates[i].used == was.used + (@now - old @now)
       }
     }
   }
 
-  // **Speeches.** None goes on for ever, whatever interjections its speaker accepts.
-  claim every delegate in @delegates {
-    if delegate.role is :speaking(speech) { @now < latest_end(delegate, speech, @setup) }
+  // ## Speeches
+
+  // Only the chair's call starts a speech.
+  claim every method except [call_next, call_by_name, start_speech] {
+    every i, delegate in @delegates {
+      if delegate.role is :speaking(_) {
+        i < old @delegates.size and old @delegates[i].role is :speaking(_)
+      }
+    }
+  }
+
+  // A speech is one turn, and no button wins back a first turn.
+  claim every method except [reset] {
+    every i, was in old @delegates {
+      has_begun = was.role is not :speaking(_) and @delegates[i].role is :speaking(_)
+      @delegates[i].turns == was.turns + if has_begun { 1 } else { 0 }
+    }
   }
 
   // A speech starts from the present time, clock and timing, with no grace and no interjections.
-  // Then it stays as it is, but for the one field that each of these methods claims to change.
+  // Then only these two methods change it, and each has a claim that says exactly how.
   claim every method except [accept_interjection, give_grace] {
     every i, delegate in @delegates {
       if delegate.role is :speaking(speech) {
@@ -164,6 +229,30 @@ pub type Chamber {
     }
   }
 
+  // A speech or an interjection ends only by these methods, each of which says whose it may end.
+  claim every method except [
+    stop,
+    remove_card,
+    step_toward,
+    call_next,
+    call_by_name,
+    start_speech,
+    reset,
+  ] {
+    every i, was in old @delegates {
+      match was.role {
+        :speaking(_) => @delegates[i].role is :speaking(_)
+        :interjecting(_, _) => @delegates[i].role == was.role
+        :listening | :offering(_) => true
+      }
+    }
+  }
+
+  // No speech goes on for ever, whatever interjections its speaker accepts.
+  claim every delegate in @delegates {
+    if delegate.role is :speaking(speech) { @now < latest_end(delegate, speech, @setup) }
+  }
+
   // All of a speech so far went on the speaker's clock, or on interjections that were counted. So
   // will all of the time until the current one is cut off.
   claim every delegate in @delegates {
@@ -177,12 +266,12 @@ pub type Chamber {
     }
   }
 
-  // A speech takes no more than its number of interjections.
-  claim every delegate in @delegates {
-    if delegate.role is :speaking(speech) { speech.interjections_taken <= @setup.max_interjections }
-  }
+  // ## Timed speeches
 
-  // **Timed speeches.** Whoever has the floor has some time remaining.
+  // The timing stays as the chair set it, even at a reset.
+  claim every method except [set_timing] { @timing == old @timing }
+
+  // Whoever has the floor has some time remaining.
   claim every delegate in @delegates {
     if delegate.role is :speaking(speech) {
       spoken_time(delegate, speech) >= 0 and remaining_time(delegate, speech) > 0
@@ -208,25 +297,7 @@ pub type Chamber {
     }
   }
 
-  // **Interjections.** None outlasts its speech, or its time limit.
-  claim every delegate in @delegates {
-    if delegate.addressee() is some(to) {
-      to < @delegates.size and @delegates[to].role is :speaking(_)
-    }
-  }
-  claim every delegate in @delegates {
-    if delegate.role is :interjecting(_, until) { @now < until <= @now + @setup.interjection }
-  }
-
-  // A speaker has one interjection at a time.
-  claim every i in 0..@delegates.size {
-    every j in 0..@delegates.size {
-      if @delegates[i].role is :interjecting(one, _)
-          and @delegates[j].role is :interjecting(other, _) {
-        i == j or one != other
-      }
-    }
-  }
+  // ## Interjections
 
   // Only the interject button makes an offer, so nobody's microphone opens without their asking.
   claim every method except [offer_interjection] {
@@ -246,82 +317,29 @@ pub type Chamber {
     }
   }
 
-  // **The floor.** Only the chair's call starts a speech.
-  claim every method except [call_next, call_by_name, start_speech] {
-    every i, delegate in @delegates {
-      if delegate.role is :speaking(_) {
-        i < old @delegates.size and old @delegates[i].role is :speaking(_)
+  // No offer or interjection outlasts its speech, and no interjection outlasts its time limit.
+  claim every delegate in @delegates {
+    if delegate.addressee() is some(to) {
+      to < @delegates.size and @delegates[to].role is :speaking(_)
+    }
+  }
+  claim every delegate in @delegates {
+    if delegate.role is :interjecting(_, until) { @now < until <= @now + @setup.interjection }
+  }
+
+  // A speaker has one interjection at a time.
+  claim every i in 0..@delegates.size {
+    every j in 0..@delegates.size {
+      if @delegates[i].role is :interjecting(one, _)
+          and @delegates[j].role is :interjecting(other, _) {
+        i == j or one != other
       }
     }
   }
 
-  // A speech or an interjection ends only by these methods, each of which says whose it may end.
-  claim every method except [
-    stop,
-    remove_card,
-    step_toward,
-    call_next,
-    call_by_name,
-    start_speech,
-    reset,
-  ] {
-    old @delegates.size <= @delegates.size and every i, was in old @delegates {
-      match was.role {
-        :speaking(_) => @delegates[i].role is :speaking(_)
-        :interjecting(_, _) => @delegates[i].role == was.role
-        :listening | :offering(_) => true
-      }
-    }
-  }
-
-  // No microphone is left open at an empty desk, and a speaker isn't also in the queue.
-  claim every delegate in @delegates { delegate.role is :listening or delegate.desk is not none }
+  // A speech takes no more than its number of interjections.
   claim every delegate in @delegates {
-    delegate.role is not :speaking(_) or delegate.ticket is none
-  }
-
-  // **The queue.** No two requests tie, and the next ticket is later than all of theirs.
-  claim every delegate in @delegates {
-    if delegate.ticket is some(ticket) { ticket < @next_ticket }
-  }
-  claim every i in 0..@delegates.size {
-    every j in 0..@delegates.size {
-      i == j or @delegates[i].ticket is none or @delegates[i].ticket != @delegates[j].ticket
-    }
-  }
-
-  // A request stands until it's withdrawn or called, and only the speak button makes one.
-  claim every method except [
-    request_to_speak,
-    withdraw_request,
-    call_next,
-    call_by_name,
-    start_speech,
-    reset,
-  ] {
-    old @delegates.size <= @delegates.size and every i, delegate in @delegates {
-      delegate.ticket == if i < old @delegates.size { old @delegates[i].ticket } else { none }
-    }
-  }
-
-  // A side keeps its turn until the chair calls someone.
-  claim every method except [call_next, call_by_name, start_speech, reset] {
-    @side_in_turn == old @side_in_turn
-  }
-
-  // A card belongs to one delegate.
-  claim every i in 0..@delegates.size {
-    every j in 0..@delegates.size { i == j or @delegates[i].card != @delegates[j].card }
-  }
-
-  // A card is in one of the hall's desks or in none, and a desk holds one card at most.
-  claim every delegate in @delegates {
-    if delegate.desk is some(desk) { 1 <= desk <= @setup.desks }
-  }
-  claim every i in 0..@delegates.size {
-    every j in 0..@delegates.size {
-      i == j or @delegates[i].desk is none or @delegates[i].desk != @delegates[j].desk
-    }
+    if delegate.role is :speaking(speech) { speech.interjections_taken <= @setup.max_interjections }
   }
 
 pub fn Chamber.new(setup: Setup) -> Chamber {
