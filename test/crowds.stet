@@ -5,8 +5,10 @@ import net
 import settings
 import tasks
 import server/listener { Connection }
-import ./hall { ask, check, fill_the_hall, order }
-import ./load { check_chair_is_heard, flood, patience, requeue_everyone, start_with_little_memory }
+import ./helpers/hall { ask, check, fill_the_hall, order }
+import ./helpers/load {
+  check_chair_is_heard, flood, patience, requeue_everyone, start_with_little_memory,
+}
 
 type Habit = silent | idle | half_line | stops_reading | requeues | polls | mistypes | blank_lines
 

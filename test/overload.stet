@@ -6,8 +6,8 @@ import settings
 import tasks
 import unix
 import server/listener { Connection }
-import ./hall { ask, check, field, fill_the_hall, order }
-import ./load {
+import ./helpers/hall { ask, check, field, fill_the_hall, order }
+import ./helpers/load {
   check_chair_is_heard, flood, requeue_everyone, start_server, start_with_little_memory,
 }
 

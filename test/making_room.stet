@@ -5,8 +5,8 @@ import net
 import settings
 import tasks
 import server/listener { Connection }
-import ./hall { ask, check, order }
-import ./load { start_with_little_memory }
+import ./helpers/hall { ask, check, order }
+import ./helpers/load { start_with_little_memory }
 
 const slots = 102
 

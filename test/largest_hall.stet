@@ -6,7 +6,7 @@ import settings
 import tasks
 import unix
 import server/listener { Connection }
-import ./hall { ask, card, check, desks, field, fill_the_hall, order }
+import ./helpers/hall { ask, card, check, desks, field, fill_the_hall, order }
 
 const microphones = 64
 const max_interjections = 100
