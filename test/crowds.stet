@@ -4,8 +4,8 @@ import exec
 import net
 import settings
 import tasks
-import server/listener { Connection }
-import ./helpers/hall { ask, check, fill_the_hall, order }
+import ./helpers/client { Client, check, connect }
+import ./helpers/hall { fill_the_hall }
 import ./helpers/load {
   check_chair_is_heard, flood, patience, requeue_everyone, start_with_little_memory,
 }
@@ -30,28 +30,26 @@ fn act(port: net.Port, habit: Habit) {
 }
 
 fn linger(port: net.Port, requests: Str) {
-  socket = net.connect("127.0.0.1", port) catch _ { panic("a client couldn't connect") }
-  _ = Net.write(socket, requests)
+  client = connect(port) catch _ { panic("a client couldn't connect") }
+  _ = Net.write(client.socket, requests)
   _ = tasks.sleep(forever)
 }
 
 // The chair connects afresh for each switch, and a console that's connected already sees the light.
-fn check_chair_can_call_in(edit console: Connection, port: net.Port) {
+fn check_chair_can_call_in(edit console: Client, port: net.Port) {
   for position in ["off", "on"] {
     asked = Clock.monotonic()
-    socket = net.connect("127.0.0.1", port)
-    var chair = listener.wrap_outgoing(socket.id(), 30s)
-    order(edit chair, "chair {position}")
+    var chair = connect(port)
+    chair.order("chair {position}")
     check(Clock.monotonic() - asked < patience, "the chair was kept waiting")
-    check(ask(edit console, "status")[1] == "chair {position}", "the chair's light is wrong")
+    check(console.ask("status")[1] == "chair {position}", "the chair's light is wrong")
   }
 }
 
 fn speak_past_a_crowd(port: net.Port, habit: Habit, size: Int) {
   Log.line("a crowd of {size}: {habit.name}")
   server = start_with_little_memory(port)
-  socket = net.connect("127.0.0.1", port)
-  var chair = listener.wrap_outgoing(socket.id(), 30s)
+  var chair = connect(port)
   fill_the_hall(edit chair)
   tasks.cancel_when(
     () => {
@@ -61,8 +59,7 @@ fn speak_past_a_crowd(port: net.Port, habit: Habit, size: Int) {
         check_chair_can_call_in(edit chair, port)
         if size > most_with_room_to_spare { continue }
 
-        late_socket = net.connect("127.0.0.1", port)
-        var newcomer = listener.wrap_outgoing(late_socket.id(), 30s)
+        var newcomer = connect(port)
         check_chair_is_heard(edit newcomer)
       }
     },

@@ -5,25 +5,25 @@ import net
 import settings
 import tasks
 import unix
-import server/listener { Connection }
-import ./helpers/hall { ask, card, check, desks, field, fill_the_hall, order }
+import ./helpers/client { Client, check, connect, field }
+import ./helpers/hall { card, desks, fill_the_hall }
 
 const microphones = 64
 const max_interjections = 100
 const kept_events = 100_000
 
 // Each withdrawal from the head of the queue moves everyone else up, which is an event for each.
-fn overflow_the_journal(edit console: Connection) {
+fn overflow_the_journal(edit console: Client) {
   for desk in 1..=110 {
-    order(edit console, "withdraw {desk}")
-    order(edit console, "speak {desk}")
+    console.order("withdraw {desk}")
+    console.order("speak {desk}")
   }
 
-  latest = field(ask(edit console, "status")[0], "event") else panic("no event number")
+  latest = console.latest_event()
   var seen = latest - kept_events
-  check(ask(edit console, "since {seen - 1}") == ["error events_dropped"], "an event too many")
+  check(console.ask("since {seen - 1}") == ["error events_dropped"], "an event too many")
   while seen < latest {
-    page = ask(edit console, "since {seen}")
+    page = console.ask("since {seen}")
     check(page.size == 1001, "a page isn't full")
     for event in page[1..] {
       seen += 1
@@ -32,66 +32,63 @@ fn overflow_the_journal(edit console: Connection) {
   }
 }
 
-fn call_from_many_consoles(edit console: Connection, port: net.Port) {
-  for desk in 1..=desks { order(edit console, "extend {card(desk)} 600") }
+fn call_from_many_consoles(edit console: Client, port: net.Port) {
+  for desk in 1..=desks { console.order("extend {card(desk)} 600") }
 
   replies = tasks.map_index(200, _ => {
-    socket = net.connect("127.0.0.1", port)
-    var other = listener.wrap_outgoing(socket.id(), 30s)
-    copy ask(edit other, "next")[0]
+    var other = connect(port)
+    copy other.ask("next")[0]
   })
 
   check(replies.count(reply => reply.starts_with("ok ")) == microphones - 1, "the wrong limit")
-  order(edit console, "chair on")
+  console.order("chair on")
 }
 
-fn desks_showing(edit console: Connection, light: Str) -> List<Int> {
-  ask(edit console, "status")
+fn desks_showing(edit console: Client, light: Str) -> List<Int> {
+  console.ask("status")
     .filter(line => line.contains(" light={light} "))
     .filter_map(line => field(line, "desk"))
 }
 
 // Every channel but the chair's has a speech on it, and all of them are interrupted at once.
-fn interrupt_every_speaker(edit console: Connection) {
+fn interrupt_every_speaker(edit console: Client) {
   speakers = desks_showing(edit console, "speaking")
   listeners = desks_showing(edit console, "waiting")
   check(speakers.size == microphones - 1, "a channel is free")
   for i, speaker in speakers {
-    order(edit console, "interject {listeners[i]} {speaker}")
-    order(edit console, "accept {speaker}")
+    console.order("interject {listeners[i]} {speaker}")
+    console.order("accept {speaker}")
   }
 
   check(desks_showing(edit console, "paused") == speakers, "a speaker wasn't paused")
-  check(ask(edit console, "next") == ["error no_channel"], "a paused speech lost its channel")
-  for i in 0..speakers.size { order(edit console, "stop {listeners[i]}") }
+  check(console.ask("next") == ["error no_channel"], "a paused speech lost its channel")
+  for i in 0..speakers.size { console.order("stop {listeners[i]}") }
 
   check(desks_showing(edit console, "speaking") == speakers, "a speaker didn't resume")
 
   offer = "interject {listeners[0]} {speakers[0]}"
   for _ in 1..max_interjections {
-    for command in [offer, "accept {speakers[0]}", "stop {listeners[0]}"] {
-      order(edit console, command)
-    }
+    for command in [offer, "accept {speakers[0]}", "stop {listeners[0]}"] { console.order(command) }
   }
 
-  order(edit console, offer)
-  refusal = ask(edit console, "accept {speakers[0]}")
+  console.order(offer)
+  refusal = console.ask("accept {speakers[0]}")
   check(refusal == ["error too_many_interjections"], "an interjection too many")
 }
 
 // Every channel has a timed speech on it, and nobody asks again until they've all run their course.
-fn time_every_speaker(edit console: Connection) {
-  order(edit console, "reset")
-  order(edit console, "timing 4 2 1")
+fn time_every_speaker(edit console: Client) {
+  console.order("reset")
+  console.order("timing 4 2 1")
   for desk in 1..microphones {
-    order(edit console, "extend {card(desk)} 86400")
-    order(edit console, "speak {desk}")
+    console.order("extend {card(desk)} 86400")
+    console.order("speak {desk}")
   }
 
-  seen = field(ask(edit console, "status")[0], "event") else panic("no event number")
+  seen = console.latest_event()
   for desk in 1..microphones {
-    check(ask(edit console, "next") == ["ok {card(desk)}"], "the wrong speaker")
-    order(edit console, "grace {desk} 1")
+    check(console.ask("next") == ["ok {card(desk)}"], "the wrong speaker")
+    console.order("grace {desk} 1")
   }
 
   _ = tasks.sleep(5.1s)
@@ -101,13 +98,13 @@ fn time_every_speaker(edit console: Connection) {
     check_timed_speech(story)
   }
 
-  order(edit console, "timing off")
+  console.order("timing off")
 }
 
-fn events_since(edit console: Connection, seen: Int) -> List<Text> {
+fn events_since(edit console: Client, seen: Int) -> List<Text> {
   var events = List<Text>()
   loop {
-    page = ask(edit console, "since {seen + events.size}")
+    page = console.ask("since {seen + events.size}")
     if page.size == 1 { return events }
     events.extend(page[1..])
   }
@@ -132,39 +129,39 @@ fn time_of(event: Str) -> Int {
 }
 
 // Everyone is in one queue. The chair fills every channel from its far end, and then its head.
-fn call_by_name_from_a_full_queue(edit console: Connection) {
-  order(edit console, "reset")
+fn call_by_name_from_a_full_queue(edit console: Client) {
+  console.order("reset")
   for desk in 1..=desks {
-    order(edit console, "extend {card(desk)} 600")
-    order(edit console, "speak {desk}")
+    console.order("extend {card(desk)} 600")
+    console.order("speak {desk}")
   }
 
   last_waiting = desks - (microphones - 2)
   for desk in reverse last_waiting + 1..=desks { call(edit console, desk) }
 
   call(edit console, 1)
-  check(ask(edit console, "call {card(2)}") == ["error no_channel"], "a speech too many")
+  check(console.ask("call {card(2)}") == ["error no_channel"], "a speech too many")
 
-  order(edit console, "stop 1")
-  order(edit console, "speak 1")
-  refusal = ask(edit console, "call {card(1)}")
+  console.order("stop 1")
+  console.order("speak 1")
+  refusal = console.ask("call {card(1)}")
   check(refusal == ["error first_timer_waiting"], "a repeat speaker went first")
 
-  places = ask(edit console, "status").filter_map(line => field(line, "place"))
+  places = console.ask("status").filter_map(line => field(line, "place"))
   expected = List.filled_by(last_waiting, i => if i == 0 { last_waiting } else { i })
   check(places == expected, "a call disturbed the queue")
 }
 
-fn call(edit console: Connection, desk: Int) {
-  check(ask(edit console, "call {card(desk)}") == ["ok {card(desk)}"], "a call was refused")
+fn call(edit console: Client, desk: Int) {
+  check(console.ask("call {card(desk)}") == ["ok {card(desk)}"], "a call was refused")
 }
 
-fn run_out_of_time(edit console: Connection) {
-  order(edit console, "reset")
-  order(edit console, "speak 1")
-  check(ask(edit console, "next") == ["ok {card(1)}"], "the wrong speaker")
+fn run_out_of_time(edit console: Client) {
+  console.order("reset")
+  console.order("speak 1")
+  check(console.ask("next") == ["ok {card(1)}"], "the wrong speaker")
   _ = tasks.sleep(1.2s)
-  speaker = ask(edit console, "status")[3]
+  speaker = console.ask("status")[3]
   check(speaker.ends_with("light=off turns=1 used=1000 left=0"), "the speech didn't end on time")
 }
 
@@ -190,8 +187,7 @@ fn main() {
     else panic("the server didn't start")
   if Exec.stream(server, :output)?.next() is none { panic("the server didn't start") }
 
-  socket = net.connect("127.0.0.1", port)
-  var console = listener.wrap_outgoing(socket.id(), 30s)
+  var console = connect(port)
   fill_the_hall(edit console)
   overflow_the_journal(edit console)
   call_from_many_consoles(edit console, port)

@@ -4,21 +4,10 @@ import exec
 import net
 import settings
 import tasks
-import server/listener { Connection }
-import ./helpers/hall { ask, check, order }
+import ./helpers/client { Client, check, connect }
 import ./helpers/load { start_with_little_memory }
 
 const slots = 102
-
-type Client { socket: net.Conn, connection: Connection }
-
-fn connect(port: net.Port) -> Client {
-  socket = net.connect("127.0.0.1", port)
-  connection = listener.wrap_outgoing(socket.id(), 30s)
-  Client { socket, connection }
-}
-
-fn Client.ask(edit self, request: Str) -> List<Text> { ask(edit @connection, request) }
 
 fn open_consoles(port: net.Port, count: Int) -> List<Client> {
   var consoles = List<Client>()
@@ -54,12 +43,12 @@ fn make_room_for_one(port: net.Port) {
 
   var newcomer = connect(port)
   check(newcomer.ask("info")[0].starts_with("ok "), "the newcomer was turned away")
-  check(silent.connection.read_line(1000) == "error server_full".bytes, "nobody made room")
+  check(silent.read_line() == "error server_full", "nobody made room")
   check(newcomer.ask("stpo 1") == ["error unknown_command"], "a mistake wasn't refused")
 
   var second = connect(port)
   check(second.ask("info") == ["error server_full"], "a newcomer too many")
-  order(edit newcomer.connection, "chair on")
+  newcomer.order("chair on")
   for edit console in consoles {
     check(console.ask("info")[0].starts_with("ok "), "a console lost its place")
   }

@@ -5,17 +5,13 @@ import net
 import settings
 import tasks
 import unix
-import server/listener { Connection }
-import ./helpers/hall { ask, check, field, fill_the_hall, order }
+import ./helpers/client { Client, check, connect }
+import ./helpers/hall { fill_the_hall }
 import ./helpers/load {
   check_chair_is_heard, flood, requeue_everyone, start_server, start_with_little_memory,
 }
 
-fn latest_event(edit console: Connection) -> Int {
-  field(ask(edit console, "status")[0], "event") else panic("no event number")
-}
-
-fn speak_through_a_flood(edit chair: Connection, port: net.Port) {
+fn speak_through_a_flood(edit chair: Client, port: net.Port) {
   floods: List<Text> = [
     requeue_everyone().repeat(3),
     "status\n".repeat(9000),
@@ -25,11 +21,10 @@ fn speak_through_a_flood(edit chair: Connection, port: net.Port) {
   tasks.cancel_when(
     () => {
       // Going by events shows that the flood was being served all the while.
-      goal = latest_event(edit chair) + 200_000
-      while latest_event(edit chair) < goal { check_chair_is_heard(edit chair) }
+      goal = chair.latest_event() + 200_000
+      while chair.latest_event() < goal { check_chair_is_heard(edit chair) }
 
-      socket = net.connect("127.0.0.1", port)
-      var newcomer = listener.wrap_outgoing(socket.id(), 30s)
+      var newcomer = connect(port)
       check_chair_is_heard(edit newcomer)
     },
     () => {
@@ -39,23 +34,22 @@ fn speak_through_a_flood(edit chair: Connection, port: net.Port) {
 }
 
 // Returns none if the server is full.
-fn try_to_join(port: net.Port) -> net.Conn? {
-  socket = net.connect("127.0.0.1", port)
-  var client = listener.wrap_outgoing(socket.id(), 30s)
-  reply = ask(edit client, "info")[0]
-  if reply.starts_with("ok ") { return socket }
+fn try_to_join(port: net.Port) -> Client? {
+  var client = connect(port)
+  reply = client.ask("info")[0]
+  if reply.starts_with("ok ") { return client }
 
   check(reply == "error server_full", "the wrong refusal")
-  _ = client.read_some(1) catch :closed { return none }
+  _ = client.connection.read_some(1) catch :closed { return none }
   panic("a refused connection stayed open")
 }
 
 // Each client asks for more than its socket can hold, so the server is left holding a long reply.
-fn speak_past_clients_that_stop_reading(edit chair: Connection, port: net.Port) {
-  var stalled = List<net.Conn>()
-  while try_to_join(port) is some(socket) {
-    check(Net.write(socket, "status\n".repeat(100)) is :sent, "a client was cut off")
-    stalled.push(socket)
+fn speak_past_clients_that_stop_reading(edit chair: Client, port: net.Port) {
+  var stalled = List<Client>()
+  while try_to_join(port) is some(client) {
+    check(Net.write(client.socket, "status\n".repeat(100)) is :sent, "a client was cut off")
+    stalled.push(client)
     check_chair_is_heard(edit chair)
     check(stalled.size < 900, "the server never filled up")
   }
@@ -63,10 +57,9 @@ fn speak_past_clients_that_stop_reading(edit chair: Connection, port: net.Port) 
   check(stalled.size >= 50, "the server filled up too soon")
   check_chair_is_heard(edit chair)
 
-  late_socket = net.connect("127.0.0.1", port)
-  var latecomer = listener.wrap_outgoing(late_socket.id(), 30s)
-  order(edit latecomer, "chair off")
-  check(ask(edit chair, "status")[1] == "chair off", "the chair's light is wrong")
+  var latecomer = connect(port)
+  latecomer.order("chair off")
+  check(chair.ask("status")[1] == "chair off", "the chair's light is wrong")
 
   stalled.clear()
   for _ in 0..100 {
@@ -82,22 +75,20 @@ fn fill_a_server_with_few_files(port: net.Port) {
   files = 256
   server =
     start_server(port, "1G", [exec.ResourceLimit { resource: :files, soft: files, hard: files }])
-  var joined = List<net.Conn>()
-  while try_to_join(port) is some(socket) { joined.push(socket) }
+  var joined = List<Client>()
+  while try_to_join(port) is some(client) { joined.push(client) }
 
   check(joined.size >= files / 2, "desks were turned away while there were files to spare")
 
-  socket = net.connect("127.0.0.1", port)
-  var chair = listener.wrap_outgoing(socket.id(), 30s)
-  order(edit chair, "chair on")
+  var chair = connect(port)
+  chair.order("chair on")
   _ = exec.stop(server, :kill, 10s)
 }
 
 fn main() {
   port = settings.port("PORT") else panic("PORT isn't set")
   server = start_with_little_memory(port)
-  socket = net.connect("127.0.0.1", port)
-  var chair = listener.wrap_outgoing(socket.id(), 30s)
+  var chair = connect(port)
   fill_the_hall(edit chair)
   speak_through_a_flood(edit chair, port)
   speak_past_clients_that_stop_reading(edit chair, port)

@@ -2,18 +2,18 @@
 import exec
 import net
 import tasks
-import server/listener { Connection }
-import ./hall { ask, check, desks, order }
+import ./client { Client, check, connect }
+import ./hall { desks }
 
 // A reply takes a few milliseconds, but one flooder's backlog takes the server seconds.
 pub const patience = 2s
 
-pub fn check_chair_is_heard(edit chair: Connection) {
+pub fn check_chair_is_heard(edit chair: Client) {
   for position in ["off", "on"] {
     asked = Clock.monotonic()
-    order(edit chair, "chair {position}")
+    chair.order("chair {position}")
     check(Clock.monotonic() - asked < patience, "the chair was kept waiting")
-    check(ask(edit chair, "status")[1] == "chair {position}", "the chair's light is wrong")
+    check(chair.ask("status")[1] == "chair {position}", "the chair's light is wrong")
   }
 }
 
@@ -42,16 +42,15 @@ pub fn start_server(
 
 // Sends requests without waiting for their replies, until it's canceled.
 pub fn flood(port: net.Port, requests: Str) {
-  socket = net.connect("127.0.0.1", port) catch _ { panic("a flooder couldn't connect") }
+  var client = connect(port, timeout: 60s) catch _ { panic("a flooder couldn't connect") }
   tasks.cancel_when(
     () => {
-      while Net.write(socket, requests) is :sent {}
+      loop {
+        _ = client.connection.read_some(1 << 20) catch _ { return }
+      }
     },
     () => {
-      var replies = listener.wrap_outgoing(socket.id(), 60s)
-      loop {
-        _ = replies.read_some(1 << 20) catch _ { return }
-      }
+      while Net.write(client.socket, requests) is :sent {}
     },
   )
 }
