@@ -1,19 +1,19 @@
 // Whatever a crowd of other clients is doing, the chair is heard in good time, whether its console
 // was there first or has only just connected. Each crowd gets a server of its own.
-import exec
 import net
-import settings
 import tasks
-import ./helpers/client { Client, check, connect }
+import ./helpers/chair { check_chair_can_call_in, check_chair_is_heard }
+import ./helpers/client { connect }
+import ./helpers/floods { Flood, flood }
 import ./helpers/hall { fill_the_hall }
-import ./helpers/load {
-  check_chair_is_heard, flood, patience, requeue_everyone, start_with_little_memory,
-}
+import ./helpers/program { free_port, kill, small_server_slots, start_small_server }
 
-type Habit = silent | idle | half_line | stops_reading | requeues | polls | mistypes | blank_lines
+type Habit = silent | idle | half_line | stops_reading | floods(Flood)
 
-const crowd_sizes = [8, 40, 95, 110, 300]
-const most_with_room_to_spare = 95
+// This many leave places for the chair's connections, including those that it has only just closed.
+const most_with_room_to_spare = small_server_slots - 7
+
+const crowd_sizes = [8, 40, most_with_room_to_spare, small_server_slots + 8, 300]
 
 // Keeps up the habit until it's canceled, or the server ends the connection.
 fn act(port: net.Port, habit: Habit) {
@@ -22,10 +22,7 @@ fn act(port: net.Port, habit: Habit) {
     :idle => linger(port, "info\n")
     :half_line => linger(port, "info\nchair o")
     :stops_reading => linger(port, "status\n".repeat(100))
-    :requeues => flood(port, requeue_everyone())
-    :polls => flood(port, "status\n".repeat(9000))
-    :mistypes => flood(port, "next now\n".repeat(7000))
-    :blank_lines => flood(port, "\n".repeat(64_000))
+    :floods(kind) => flood(port, kind)
   }
 }
 
@@ -35,20 +32,9 @@ fn linger(port: net.Port, requests: Str) {
   _ = tasks.sleep(forever)
 }
 
-// The chair connects afresh for each switch, and a console that's connected already sees the light.
-fn check_chair_can_call_in(edit console: Client, port: net.Port) {
-  for position in ["off", "on"] {
-    asked = Clock.monotonic()
-    var chair = connect(port)
-    chair.order("chair {position}")
-    check(Clock.monotonic() - asked < patience, "the chair was kept waiting")
-    check(console.ask("status")[1] == "chair {position}", "the chair's light is wrong")
-  }
-}
-
 fn speak_past_a_crowd(port: net.Port, habit: Habit, size: Int) {
-  Log.line("a crowd of {size}: {habit.name}")
-  server = start_with_little_memory(port)
+  Log.line("a crowd of {size}: {habit}")
+  server = start_small_server(port)
   var chair = connect(port)
   fill_the_hall(edit chair)
   tasks.cancel_when(
@@ -66,12 +52,16 @@ fn speak_past_a_crowd(port: net.Port, habit: Habit, size: Int) {
     () => { _ = tasks.map_index(size, _ => act(port, habit)) },
   )
 
-  _ = exec.stop(server, :kill, 10s)
+  kill(server)
 }
 
 fn main() {
-  port = settings.port("PORT") else panic("PORT isn't set")
+  port = free_port()
   for size in crowd_sizes {
-    for habit in Habit.all { speak_past_a_crowd(port, habit, size) }
+    for habit in [Habit.silent, :idle, :half_line, :stops_reading] {
+      speak_past_a_crowd(port, habit, size)
+    }
+
+    for kind in Flood.all { speak_past_a_crowd(port, :floods(kind), size) }
   }
 }

@@ -2,11 +2,10 @@
 // and races are in src/.
 import exec
 import net
-import settings
 import tasks
-import unix
 import ./helpers/client { Client, check, connect, field }
 import ./helpers/hall { card, desks, fill_the_hall }
+import ./helpers/program { check_stops_cleanly, free_port, server_command, start_server }
 
 const microphones = 64
 const max_interjections = 100
@@ -165,10 +164,9 @@ fn run_out_of_time(edit console: Client) {
   check(speaker.ends_with("light=off turns=1 used=1000 left=0"), "the speech didn't end on time")
 }
 
-fn refuse_bad_options(program: Setting, port: net.Port) {
+fn refuse_bad_options(port: net.Port) {
   for value in ["101", "-1", "1.5", "many"] {
-    flags = "--listen 127.0.0.1:{port} --max-interjections {value}"
-    command = exec.any_program(program, flags.words().map(flag => "{flag}"))
+    command = server_command(port, "--max-interjections {value}")
     :started(server) = exec.start(command, exec.Start {}) else panic("the program didn't run")
     ending = tasks.limit_waits(10s, () => Exec.wait(server))
     check(ending is :exited(2), "a bad option wasn't refused")
@@ -176,17 +174,11 @@ fn refuse_bad_options(program: Setting, port: net.Port) {
 }
 
 fn main() {
-  program = Env.get("PROGRAM") else panic("PROGRAM isn't set")
-  port = settings.port("PORT") else panic("PORT isn't set")
-  refuse_bad_options(program, port)
+  port = free_port()
+  refuse_bad_options(port)
 
   sizes = "--desks {desks} --microphones {microphones} --max-interjections {max_interjections}"
-  flags = "--listen 127.0.0.1:{port} {sizes} --allowance 1s"
-  command = exec.any_program(program, flags.words().map(flag => "{flag}"))
-  :started(server) = exec.start(command, exec.Start { output: :pipe, error: :inherit })
-    else panic("the server didn't start")
-  if Exec.stream(server, :output)?.next() is none { panic("the server didn't start") }
-
+  server = start_server(port, "{sizes} --allowance 1s")
   var console = connect(port)
   fill_the_hall(edit console)
   overflow_the_journal(edit console)
@@ -195,8 +187,5 @@ fn main() {
   time_every_speaker(edit console)
   call_by_name_from_a_full_queue(edit console)
   run_out_of_time(edit console)
-
-  // On Windows, :term is a kill.
-  stopped = exec.stop(server, :term, 10s)
-  check(stopped is :exited(0) or Process.system() is :windows, "the server didn't stop cleanly")
+  check_stops_cleanly(server)
 }

@@ -1,13 +1,9 @@
 // Who keeps a place on a full server, and who gets one. The listener goes by the real clock and its
 // own count of what fits here, which src/main.tests only simulates.
-import exec
 import net
-import settings
 import tasks
 import ./helpers/client { Client, check, connect }
-import ./helpers/load { start_with_little_memory }
-
-const slots = 102
+import ./helpers/program { free_port, kill, small_server_slots, start_small_server }
 
 fn open_consoles(port: net.Port, count: Int) -> List<Client> {
   var consoles = List<Client>()
@@ -22,8 +18,8 @@ fn open_consoles(port: net.Port, count: Int) -> List<Client> {
 
 // The chair takes the last place, and another client connects partway through its first line.
 fn split_a_first_line(port: net.Port, start: Str, rest: Str, reply: Str, light: Str) {
-  server = start_with_little_memory(port)
-  var clients = open_consoles(port, slots - 4)
+  server = start_small_server(port)
+  var clients = open_consoles(port, small_server_slots - 4)
   for _ in 0..3 { clients.push(connect(port)) }
 
   var chair = connect(port)
@@ -33,12 +29,12 @@ fn split_a_first_line(port: net.Port, start: Str, rest: Str, reply: Str, light: 
   _ = tasks.sleep(50ms)
   check(chair.ask(rest)[0] == reply, "a line wasn't read whole")
   check(clients[0].ask("status")[1] == light, "the chair's light is wrong")
-  _ = exec.stop(server, :kill, 10s)
+  kill(server)
 }
 
 fn make_room_for_one(port: net.Port) {
-  server = start_with_little_memory(port)
-  var consoles = open_consoles(port, slots - 1), silent = connect(port)
+  server = start_small_server(port)
+  var consoles = open_consoles(port, small_server_slots - 1), silent = connect(port)
   _ = tasks.sleep(6s)
 
   var newcomer = connect(port)
@@ -53,11 +49,11 @@ fn make_room_for_one(port: net.Port) {
     check(console.ask("info")[0].starts_with("ok "), "a console lost its place")
   }
 
-  _ = exec.stop(server, :kill, 10s)
+  kill(server)
 }
 
 fn main() {
-  port = settings.port("PORT") else panic("PORT isn't set")
+  port = free_port()
   split_a_first_line(port, "chair on", "", "ok", "chair on")
   split_a_first_line(port, "chair ", "on", "ok", "chair on")
   split_a_first_line(port, "issue ", "chair on", "error bad_arguments", "chair off")

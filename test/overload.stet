@@ -2,22 +2,15 @@
 // hall and little memory, since work takes no time and memory has no limit in src/main.tests.
 import exec
 import net
-import settings
 import tasks
 import unix
+import ./helpers/chair { check_chair_is_heard }
 import ./helpers/client { Client, check, connect }
-import ./helpers/hall { fill_the_hall }
-import ./helpers/load {
-  check_chair_is_heard, flood, requeue_everyone, start_server, start_with_little_memory,
-}
+import ./helpers/floods { Flood, flood }
+import ./helpers/hall { desks, fill_the_hall }
+import ./helpers/program { check_stops_cleanly, free_port, kill, start_server, start_small_server }
 
 fn speak_through_a_flood(edit chair: Client, port: net.Port) {
-  floods: List<Text> = [
-    requeue_everyone().repeat(3),
-    "status\n".repeat(9000),
-    "next now\n".repeat(7000),
-    "\n".repeat(64_000),
-  ]
   tasks.cancel_when(
     () => {
       // Going by events shows that the flood was being served all the while.
@@ -28,7 +21,7 @@ fn speak_through_a_flood(edit chair: Client, port: net.Port) {
       check_chair_is_heard(edit newcomer)
     },
     () => {
-      _ = tasks.map_index(12, i => flood(port, floods[i % floods.size]))
+      _ = tasks.map_index(12, i => flood(port, Flood.all[i % Flood.all.size]))
     },
   )
 }
@@ -73,8 +66,8 @@ fn speak_past_clients_that_stop_reading(edit chair: Client, port: net.Port) {
 // A connection needs one file, so at least half of the server's files should go to connections.
 fn fill_a_server_with_few_files(port: net.Port) {
   files = 256
-  server =
-    start_server(port, "1G", [exec.ResourceLimit { resource: :files, soft: files, hard: files }])
+  limit = exec.ResourceLimit { resource: :files, soft: files, hard: files }
+  server = start_server(port, "--desks {desks}", memory: "1G", limits: [limit])
   var joined = List<Client>()
   while try_to_join(port) is some(client) { joined.push(client) }
 
@@ -82,20 +75,17 @@ fn fill_a_server_with_few_files(port: net.Port) {
 
   var chair = connect(port)
   chair.order("chair on")
-  _ = exec.stop(server, :kill, 10s)
+  kill(server)
 }
 
 fn main() {
-  port = settings.port("PORT") else panic("PORT isn't set")
-  server = start_with_little_memory(port)
+  port = free_port()
+  server = start_small_server(port)
   var chair = connect(port)
   fill_the_hall(edit chair)
   speak_through_a_flood(edit chair, port)
   speak_past_clients_that_stop_reading(edit chair, port)
-
-  // On Windows, :term is a kill.
-  stopped = exec.stop(server, :term, 10s)
-  check(stopped is :exited(0) or Process.system() is :windows, "the server didn't stop cleanly")
+  check_stops_cleanly(server)
 
   if Process.system() is not :windows { fill_a_server_with_few_files(port) }
 }
