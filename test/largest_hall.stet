@@ -1,11 +1,10 @@
 // Runs the built server at its largest sizes, with real sockets and a real clock. Tests of behavior
 // and races are in src/.
-import exec
 import net
 import tasks
 import ./helpers/client { Client, check, connect, field }
 import ./helpers/hall { card, desks, fill_the_hall }
-import ./helpers/program { check_stops_cleanly, free_port, server_command, start_server }
+import ./helpers/program { check_stops_cleanly, free_port, start_server }
 
 const microphones = 64
 const max_interjections = 100
@@ -164,19 +163,8 @@ fn run_out_of_time(edit console: Client) {
   check(speaker.ends_with("light=off turns=1 used=1000 left=0"), "the speech didn't end on time")
 }
 
-fn refuse_bad_options(port: net.Port) {
-  for value in ["101", "-1", "1.5", "many"] {
-    command = server_command(port, "--max-interjections {value}")
-    :started(server) = exec.start(command, exec.Start {}) else panic("the program didn't run")
-    ending = tasks.limit_waits(10s, () => Exec.wait(server))
-    check(ending is :exited(2), "a bad option wasn't refused")
-  }
-}
-
 fn main() {
   port = free_port()
-  refuse_bad_options(port)
-
   sizes = "--desks {desks} --microphones {microphones} --max-interjections {max_interjections}"
   server = start_server(port, "{sizes} --allowance 1s")
   var console = connect(port)

@@ -33,8 +33,8 @@ fn try_to_join(port: net.Port) -> Client? {
   if reply.starts_with("ok ") { return client }
 
   check(reply == "error server_full", "the wrong refusal")
-  _ = client.connection.read_some(1) catch :closed { return none }
-  panic("a refused connection stayed open")
+  check(client.read_to_end() == "", "a refused connection was sent more")
+  none
 }
 
 // Each client asks for more than its socket can hold, so the server is left holding a long reply.

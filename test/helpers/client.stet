@@ -18,6 +18,15 @@ pub fn connect(port: net.Port, timeout: Duration = 30s) -> Client {
 
 pub fn Client.read_line(edit self) -> Text { @connection.read_line(1000).utf8_lossy() }
 
+// Returns all that arrives until the server closes the connection.
+pub fn Client.read_to_end(edit self) -> Text {
+  var received = List<u8>()
+  loop {
+    more = @connection.read_some(1000) catch :closed { return received.utf8_lossy() }
+    received.extend(more)
+  }
+}
+
 // Returns the lines of the reply.
 pub fn Client.ask(edit self, request: Str) -> List<Text> {
   @connection.send("{request}\n")
