@@ -7,16 +7,20 @@ fn with_server(scenario: fn()) {
   scenarios.run(main, settings: ["--listen", "127.0.0.1:8090"], scenario)
 }
 
-// Sends text on the named connection, which stays open, and returns what arrives within a second.
-fn send(connection: Str, text: Str) -> Text {
-  write_bytes(connection, text, 1s).bytes().utf8_lossy()
+const closed = "(closed)"
+const turned_away = "error server_full\n(closed)"
+
+// Sends text on the named connection, and returns what arrives within `timeout`. If the server has
+// closed the connection, that ends with "(closed)", and the next send opens a new one.
+fn send(connection: Str, text: Str, timeout: Duration = 1s) -> Text {
+  reply = write_bytes(connection, text, timeout)
+  reply.bytes().utf8_lossy() + if reply.is_closed() { closed } else { "" }
 }
 
-// The same, but the server mustn't close the connection, which the next write would just reopen.
-fn send_and_stay(connection: Str, text: Str) -> Text {
-  reply = write_bytes(connection, text, 1s)
-  expect not reply.is_closed()
-  reply.bytes().utf8_lossy()
+// Whether the request's reply begins this way, and the connection stays open.
+fn is_answered(connection: Str, request: Str = "info\n", start: Str = "ok ") -> Bool {
+  reply = send(connection, request)
+  reply.starts_with(start) and not reply.ends_with(closed)
 }
 
 // Gives Ana the floor at desk 1, with Bo at desk 2.
@@ -46,18 +50,14 @@ test "bad arguments leave the connection open" with scenarios {
 
 test "after a well-formed request, an unknown command leaves the connection open" with scenarios {
   with_server(() => {
-    expect send_and_stay("a", "stop 1\n") == "error no_card\n"
-    for _ in 0..2 {
-      expect send_and_stay("a", "stpo 1\n") == "error unknown_command\n"
-    }
+    expect send("a", "stop 1\n") == "error no_card\n"
+    for _ in 0..2 { expect send("a", "stpo 1\n") == "error unknown_command\n" }
 
-    expect send_and_stay("a", "GET / HTTP/1.1\r\n") == "error unknown_command\n"
-    expect send_and_stay("a", "since 0\n").starts_with("ok lines=0 event=0 ")
-    expect send_and_stay("a", "chair on\n") == "ok\n"
+    expect send("a", "GET / HTTP/1.1\r\n") == "error unknown_command\n"
+    expect is_answered("a", "since 0\n", "ok lines=0 event=0 ")
+    expect send("a", "chair on\n") == "ok\n"
 
-    reply = write_bytes("a", "{"a".repeat(257)}\n", 1s)
-    expect reply.bytes() == "error line_too_long\n"
-    expect reply.is_closed()
+    expect send("a", "{"a".repeat(257)}\n") == "error line_too_long\n{closed}"
   })
 }
 
@@ -69,18 +69,14 @@ test "before a well-formed request, an unknown command closes the connection" wi
     ("POST / HTTP/1.1\r\nContent-Length: 9\r\n\r\nchair on\n", ""),
   )
   with_server(() => {
-    reply = write_bytes("a", text, 1s)
-    expect reply.bytes() == replies
-    expect reply.is_closed()
+    expect send("a", text) == "{replies}{closed}"
     expect chair_line("console") == "chair off"
   })
 }
 
 test "a line that's too long closes the connection" with scenarios {
   with_server(() => {
-    reply = write_bytes("a", "issue {"a".repeat(300)} government\n", 1s)
-    expect reply.bytes() == "error line_too_long\n"
-    expect reply.is_closed()
+    expect send("a", "issue {"a".repeat(300)} government\n") == "error line_too_long\n{closed}"
   })
 }
 
@@ -93,8 +89,8 @@ test "clients that stop partway through a line don't hold up the chair" with sce
     expect send("gone", "chair off") == ""
     scenarios.close("gone")
     wait(61s)
-    expect write_bytes("stuck", "", 1s).is_closed()
-    expect send("chair", "status\n").lines()[1] == "chair on"
+    expect send("stuck", "") == closed
+    expect chair_line("chair") == "chair on"
   })
 }
 
@@ -105,8 +101,8 @@ test "the chair's console may be silent for an hour, and can then come back" wit
     expect send("chair", "chair on\n") == "ok\n"
 
     wait(61m)
-    expect write_bytes("chair", "", 1s).is_closed()
-    expect send("again", "status\n").lines()[1] == "chair on"
+    expect send("chair", "") == closed
+    expect chair_line("again") == "chair on"
   })
 }
 
@@ -134,41 +130,39 @@ fn main_with_slots(slots: Int) -> u8 {
   0
 }
 
-fn with_slots(slots: Int, scenario: fn()) { scenarios.run(() => main_with_slots(slots), scenario) }
+// What 128 MB has room for, as in the scripts.
+const small_server_slots = 102
 
-// Opens "console-0" and so on. Each sends a request, and reads its reply.
-fn open_consoles(count: Int) {
-  for i in 0..count { expect send("console-{i}", "info\n").starts_with("ok ") }
+// The server has this many slots, and "console-0" and so on each hold one, having sent a request.
+fn with_slots(slots: Int, consoles: Int, scenario: fn()) {
+  scenarios.run(
+    () => main_with_slots(slots),
+    () => {
+      for i in 0..consoles { expect is_answered("console-{i}") }
+
+      scenario()
+    },
+  )
 }
 
 // Opens a connection, and sends nothing on it.
-fn connect(connection: Str) { _ = write_bytes(connection, "", 1ms) }
+fn connect(connection: Str) { _ = send(connection, "", 1ms) }
 
 fn chair_line(connection: Str) -> Text { copy send(connection, "status\n").lines()[1] }
 
-// The connection named "console" has the only slot.
-fn with_full_server(scenario: fn()) {
-  with_slots(1, () => {
-    expect send("console", "issue ana government\n") == "ok\n"
-    scenario()
-  })
-}
-
 test "a full server takes the chair's switch, and nothing after it" with scenarios {
-  with_full_server(() => {
+  with_slots(1, consoles: 1, () => {
     line = each("chair on\n", " CHAIR On\r\n", "{"chair on".pad_end(256)}\r\n")
     split = each(0, 7)
-    expect write_bytes("chair", line[..split], 100ms).bytes() == ""
+    expect send("chair", line[..split], 100ms) == ""
 
-    reply = write_bytes("chair", "{line[split..]}chair off\n", 1s)
-    expect reply.bytes() == "ok\nerror server_full\n"
-    expect reply.is_closed()
-    expect send("console", "status\n").lines()[1] == "chair on"
+    expect send("chair", "{line[split..]}chair off\n") == "ok\n{turned_away}"
+    expect chair_line("console-0") == "chair on"
   })
 }
 
 test "a full server turns away everything else, and it changes nothing" with scenarios {
-  with_full_server(() => {
+  with_slots(1, consoles: 1, () => {
     text = each(
       "",
       "chair on",
@@ -179,33 +173,28 @@ test "a full server turns away everything else, and it changes nothing" with sce
       "{"chair on".pad_end(257)}\n",
       "{" ".repeat(1000)}chair on\n",
     )
-    reply = write_bytes("late", text, 1s)
-    expect reply.bytes() == "error server_full\n"
-    expect reply.is_closed()
-    expect send("console", "since 1\n").starts_with("ok lines=0 ")
+    expect send("late", text) == turned_away
+    expect send("console-0", "since 0\n").starts_with("ok lines=0 ")
   })
 }
 
 test "a full server doesn't close an idle connection to make room" with scenarios {
-  with_full_server(() => {
+  with_slots(1, consoles: 1, () => {
     wait(59m)
-    expect send("late", "status\n") == "error server_full\n"
-    expect send("console", "chair on\n") == "ok\n"
+    expect send("late", "status\n") == turned_away
+    expect send("console-0", "chair on\n") == "ok\n"
   })
 }
 
 test "a newcomer takes the place of a connection that has never sent anything" with scenarios {
-  (consoles, silence) = each((0, 5.1s), (101, 6s))
-  with_slots(consoles + 1, () => {
-    open_consoles(consoles)
+  (consoles, silence) = each((0, 5.1s), (small_server_slots - 1, 6s))
+  with_slots(consoles + 1, consoles, () => {
     connect("silent")
     wait(silence)
-    expect send_and_stay("newcomer", "info\n").starts_with("ok ")
-    expect transcript(write_bytes("silent", "", 1s)) == turned_away
-    expect send("second", "info\n") == "error server_full\n"
-    for i in 0..consoles {
-      expect send_and_stay("console-{i}", "info\n").starts_with("ok ")
-    }
+    expect is_answered("newcomer")
+    expect send("silent", "") == turned_away
+    expect send("second", "info\n") == turned_away
+    for i in 0..consoles { expect is_answered("console-{i}") }
   })
 }
 
@@ -215,50 +204,46 @@ test "a line is read whole, though another client connects partway through it" w
     ("chair ", "on\n", "ok\n", "chair on"),
     ("issue ", "chair on\n", "error bad_arguments\n", "chair off"),
   )
-  with_slots(102, () => {
-    open_consoles(98)
+  with_slots(small_server_slots, consoles: small_server_slots - 4, () => {
     for i in 0..3 { connect("silent-{i}") }
 
-    expect write_bytes("chair", start, 50ms).bytes() == ""
+    expect send("chair", start, 50ms) == ""
     connect("newcomer")
     wait(50ms)
-    expect send_and_stay("chair", rest) == reply
+    expect send("chair", rest) == reply
     expect chair_line("console-0") == light
   })
 }
 
 test "a full server doesn't close a console that's typing slowly" with scenarios {
-  with_slots(102, () => {
-    open_consoles(102)
-    for letter in "chair".chars {
-      expect write_bytes("console-101", "{letter}", 16s).bytes() == ""
-    }
+  with_slots(small_server_slots, consoles: small_server_slots, () => {
+    newest = "console-{small_server_slots - 1}"
+    for letter in "chair".chars { expect send(newest, "{letter}", 16s) == "" }
 
     connect("newcomer")
     wait(50ms)
-    expect send_and_stay("console-101", " on\n") == "ok\n"
-    expect chair_line("console-101") == "chair on"
+    expect send(newest, " on\n") == "ok\n"
+    expect chair_line(newest) == "chair on"
   })
 }
 
 test "the minute and the hour of silence still free a place on a full server" with scenarios {
   (text, limit) = each(("", 1h), ("chair", 1m), ("info\n", 1h), ("info\nchair", 1m))
-  with_slots(1, () => {
-    _ = send_and_stay("quiet", text)
+  with_slots(1, consoles: 0, () => {
+    expect not send("quiet", text).ends_with(closed)
     wait(limit - 5s)
-    expect send_and_stay("quiet", "") == ""
+    expect send("quiet", "") == ""
     wait(5s)
-    expect transcript(write_bytes("quiet", "", 1s)) == "(closed)"
-    expect send_and_stay("newcomer", "chair on\n") == "ok\n"
+    expect send("quiet", "") == closed
+    expect send("newcomer", "chair on\n") == "ok\n"
   })
 }
 
 test "a typing mistake doesn't cost the chair its place on a full server" with scenarios {
-  with_slots(102, () => {
-    open_consoles(102)
+  with_slots(small_server_slots, consoles: small_server_slots, () => {
     expect send("console-0", "issue ana government\ninsert 1 ana\nspeak 1\nnext\nstpo 1\n")
       == "ok\nok\nok\nok ana\nerror unknown_command\n"
-    expect send("newcomer", "info\n") == "error server_full\n"
+    expect send("newcomer", "info\n") == turned_away
     expect send("console-0", "stop 1\n") == "ok\n"
     expect send("console-0", "status\n").contains("card ana side=government desk=1 light=off ")
   })
@@ -278,36 +263,30 @@ data Piece { size: Int, pause: Pause, has_newcomer: Bool } where 0 <= size <= 7
 // Only the first may be empty, since a minute of silence partway through a line ends a connection.
 type Pieces = List<Piece> where it.size <= 3 and every i in 1..it.size { it[i].size > 0 }
 
-// Sends the line in pieces, the last of which is whatever is left. Returns all that comes back,
-// followed by "(closed)" if the server closes the connection.
+// Sends the line in pieces, the last of which is whatever is left. Returns all that comes back, as
+// `send` does.
 fn send_in_pieces(connection: Str, line: Str, pieces: Pieces) -> Text {
   var sent = 0, heard = ""
   for i, piece in pieces {
     later_pieces = pieces.size - 1 - i
     end = min(sent + piece.size, line.size - later_pieces)
-    heard.add(transcript(write_bytes(connection, line[sent..end], piece.pause.length)))
-    if heard.ends_with("(closed)") { return heard }
+    heard.add(send(connection, line[sent..end], piece.pause.length))
+    if heard.ends_with(closed) { return heard }
 
     sent = end
     if piece.has_newcomer { connect("newcomer-{scenarios.now()}") }
   }
 
-  heard + transcript(write_bytes(connection, "{line[sent..]}\n", 1s))
+  heard + send(connection, "{line[sent..]}\n")
 }
-
-fn transcript(reply: scenarios.Reply) -> Text {
-  reply.bytes().utf8_lossy() + if reply.is_closed() { "(closed)" } else { "" }
-}
-
-const turned_away = "error server_full\n(closed)"
 
 // Each of these means something else if it loses its start or its end.
-table Line  | text: Str        | reply: Str {
-  switch    | "chair on"       | "ok\n"
-  misissued | "issue chair on" | "error bad_arguments\n"
-  overlong  | "chair on now"   | "error bad_arguments\n"
-  refused   | "stop 41"        | "error no_such_desk\n"
-  mistyped  | "cchair on"      | "error unknown_command\n"
+table Line   | text: Str        | reply: Str {
+  switch     | "chair on"       | "ok\n"
+  misissued  | "issue chair on" | "error bad_arguments\n"
+  extra_word | "chair on now"   | "error bad_arguments\n"
+  refused    | "stop 41"        | "error no_such_desk\n"
+  mistyped   | "cchair on"      | "error unknown_command\n"
 }
 
 type SilentCount = Int where 0 <= it <= 5
@@ -318,14 +297,13 @@ test "a first line is taken whole or not at all, however it arrives and whoever 
   silent: SilentCount,
   has_place: Bool,
 ) with scenarios {
-  with_slots(if has_place { 2 + silent } else { 1 }, () => {
-    open_consoles(1)
+  with_slots(if has_place { 2 + silent } else { 1 }, consoles: 1, () => {
     for i in 0..silent { connect("silent-{i}") }
 
     heard = send_in_pieces("client", line.text, pieces)
     is_prompt = pieces.all(piece => piece.pause is :instant | :brief)
     has_begun_promptly = pieces.is_empty() or pieces[0].size > 0 or pieces[0].pause.length < 250ms
-    answered = if line is :mistyped { "{line.reply}(closed)" } else { "{line.reply}" }
+    answered = if line is :mistyped { "{line.reply}{closed}" } else { "{line.reply}" }
     if has_place and has_begun_promptly {
       expect heard == answered
     } else if line is :switch and is_prompt {
@@ -345,12 +323,12 @@ type Typing = List<(Line, Pieces)> where it.size <= 4
 test "a console keeps its place and gets every reply, however it types and whoever else connects" (
   typing: Typing,
 ) with scenarios {
-  with_full_server(() => {
+  with_slots(1, consoles: 1, () => {
     for (line, pieces) in typing {
-      expect send_in_pieces("console", line.text, pieces) == line.reply
+      expect send_in_pieces("console-0", line.text, pieces) == line.reply
     }
 
-    expect send_and_stay("console", "chair on\n") == "ok\n"
+    expect send("console-0", "chair on\n") == "ok\n"
   })
 }
 
@@ -360,22 +338,21 @@ type Arrivals = List<Pause> where 1 <= it.size <= 8
 test "a full server closes one silent connection for a newcomer that it takes, and otherwise none" (
   arrivals: Arrivals,
 ) with scenarios {
-  with_slots(1 + arrivals.size, () => {
-    open_consoles(1)
+  with_slots(1 + arrivals.size, consoles: 1, () => {
     for i, pause in arrivals {
       connect("silent-{i}")
       wait(pause.length)
     }
 
-    heard = transcript(write_bytes("newcomer", "chair on\n", 1s))
-    var closed = 0
+    heard = send("newcomer", "chair on\n")
+    var evicted = 0
     for i in 0..arrivals.size {
-      if write_bytes("silent-{i}", "", 1s).is_closed() { closed += 1 }
+      if send("silent-{i}", "").ends_with(closed) { evicted += 1 }
     }
 
-    if arrivals.any(pause => pause is :long | :very_long) { expect closed == 1 }
-    expect (closed, heard) == (1, "ok\n") or (closed, heard) == (0, "ok\n{turned_away}")
-    expect send_and_stay("console-0", "info\n").starts_with("ok ")
+    if arrivals.any(pause => pause is :long | :very_long) { expect evicted == 1 }
+    expect (evicted, heard) == (1, "ok\n") or (evicted, heard) == (0, "ok\n{turned_away}")
+    expect is_answered("console-0")
   })
 }
 
