@@ -3,9 +3,52 @@
 import tasks
 import server/scenarios { checkpoint, move_clock, send_sigterm, wait, write_bytes }
 
+// ## Servers
+
 fn with_server(scenario: fn()) {
   scenarios.run(main, settings: ["--listen", "127.0.0.1:8090"], scenario)
 }
+
+// The real handlers and options, but with room for just this many connections.
+fn main_with_slots(slots: Int) -> u8 {
+  setup = Setup {
+    desks: 9,
+    microphones: 3,
+    allowance: 60_000,
+    interjection: 15_000,
+    max_interjections: 3,
+  }
+
+  with Shared = state.new(setup) {
+    _ = listener.serve(
+      "127.0.0.1",
+      8090,
+      listener.Options { ..talk.options, max_connections: slots },
+      _ => {},
+      connection => talk.handle_connection(edit connection),
+      talk.send_goodbye,
+    )
+  }
+
+  0
+}
+
+// What 128 MB has room for, as in the scripts.
+const small_server_slots = 102
+
+// The server has this many slots, and "console-0" and so on each hold one, having sent a request.
+fn with_slots(slots: Int, consoles: Int, scenario: fn()) {
+  scenarios.run(
+    () => main_with_slots(slots),
+    () => {
+      for i in 0..consoles { expect is_answered("console-{i}") }
+
+      scenario()
+    },
+  )
+}
+
+// ## Clients
 
 const closed = "(closed)"
 const turned_away = "error server_full\n(closed)"
@@ -23,11 +66,18 @@ fn is_answered(connection: Str, request: Str = "info\n", start: Str = "ok ") -> 
   reply.starts_with(start) and not reply.ends_with(closed)
 }
 
+// Opens a connection, and sends nothing on it.
+fn connect(connection: Str) { _ = send(connection, "", 1ms) }
+
+fn chair_line(connection: Str) -> Text { copy send(connection, "status\n").lines()[1] }
+
 // Gives Ana the floor at desk 1, with Bo at desk 2.
 fn call_ana(connection: Str) {
   cards = "issue ana government\nissue bo government\ninsert 1 ana\ninsert 2 bo\n"
   expect send(connection, "{cards}speak 1\nnext\n") == "ok\nok\nok\nok\nok\nok ana\n"
 }
+
+// ## Lines
 
 test "every connection sees the same chamber" with scenarios {
   with_server(() => {
@@ -80,6 +130,8 @@ test "a line that's too long closes the connection" with scenarios {
   })
 }
 
+// ## Silence, closing and shutting down
+
 test "clients that stop partway through a line don't hold up the chair" with scenarios {
   with_server(() => {
     expect send("stuck", "chair of") == ""
@@ -106,49 +158,31 @@ test "the chair's console may be silent for an hour, and can then come back" wit
   })
 }
 
-// The real handlers and options, but with room for just this many connections.
-fn main_with_slots(slots: Int) -> u8 {
-  setup = Setup {
-    desks: 9,
-    microphones: 3,
-    allowance: 60_000,
-    interjection: 15_000,
-    max_interjections: 3,
-  }
-
-  with Shared = state.new(setup) {
-    _ = listener.serve(
-      "127.0.0.1",
-      8090,
-      listener.Options { ..talk.options, max_connections: slots },
-      _ => {},
-      connection => talk.handle_connection(edit connection),
-      talk.send_goodbye,
-    )
-  }
-
-  0
+test "a speech ends on time, though its connection closes and the date changes" with scenarios {
+  with_server(() => {
+    expect send("desk", "issue ana government\ninsert 1 ana\nspeak 1\nnext\n")
+      == "ok\nok\nok\nok ana\n"
+    scenarios.close("desk")
+    move_clock(each(-1h, 1h))
+    wait(179s)
+    expect send("console", "status\n").contains("light=speaking")
+    wait(1s)
+    expect send("console", "status\n").contains("light=off turns=1 used=180000 left=0")
+  })
 }
 
-// What 128 MB has room for, as in the scripts.
-const small_server_slots = 102
-
-// The server has this many slots, and "console-0" and so on each hold one, having sent a request.
-fn with_slots(slots: Int, consoles: Int, scenario: fn()) {
-  scenarios.run(
-    () => main_with_slots(slots),
-    () => {
-      for i in 0..consoles { expect is_answered("console-{i}") }
-
-      scenario()
-    },
-  )
+test "a shutdown doesn't wait for an idle client" with scenarios {
+  with_server(() => {
+    expect send("a", "issue ana government\n") == "ok\n"
+    since = checkpoint()
+    send_sigterm()
+    expect since.exit_codes() == [0]
+    elapsed_ms = checkpoint().at - since.at
+    expect elapsed_ms < 1000
+  })
 }
 
-// Opens a connection, and sends nothing on it.
-fn connect(connection: Str) { _ = send(connection, "", 1ms) }
-
-fn chair_line(connection: Str) -> Text { copy send(connection, "status\n").lines()[1] }
+// ## A full server
 
 test "a full server takes the chair's switch, and nothing after it" with scenarios {
   with_slots(1, consoles: 1, () => {
@@ -248,6 +282,8 @@ test "a typing mistake doesn't cost the chair its place on a full server" with s
     expect send("console-0", "status\n").contains("card ana side=government desk=1 light=off ")
   })
 }
+
+// ## Random typing and arrivals on a full server
 
 // Three brief pauses fit in the quarter of a second that a new connection has for its first line.
 table Pause | length: Duration {
@@ -356,6 +392,8 @@ test "a full server closes one silent connection for a newcomer that it takes, a
   })
 }
 
+// ## Races
+
 test "a card that several clients issue at once is issued once" with scenarios {
   with_server(() => {
     replies = simulate(
@@ -449,18 +487,7 @@ test "clients that act at once get events with no gap or repeat in their numbers
   })
 }
 
-test "a speech ends on time, though its connection closes and the date changes" with scenarios {
-  with_server(() => {
-    expect send("desk", "issue ana government\ninsert 1 ana\nspeak 1\nnext\n")
-      == "ok\nok\nok\nok ana\n"
-    scenarios.close("desk")
-    move_clock(each(-1h, 1h))
-    wait(179s)
-    expect send("console", "status\n").contains("light=speaking")
-    wait(1s)
-    expect send("console", "status\n").contains("light=off turns=1 used=180000 left=0")
-  })
-}
+// ## Options
 
 test "info gives the options, and a run that differs after a restart" with scenarios {
   flags = "--listen 127.0.0.1:8090 --desks 9 --microphones 2 --allowance 1.5s --interjection 1m"
@@ -497,16 +524,5 @@ test "a speech takes as many interjections as the option says" with scenarios {
     }
 
     expect send("a", "interject 2\naccept 1\n") == "ok\nerror too_many_interjections\n"
-  })
-}
-
-test "a shutdown doesn't wait for an idle client" with scenarios {
-  with_server(() => {
-    expect send("a", "issue ana government\n") == "ok\n"
-    since = checkpoint()
-    send_sigterm()
-    expect since.exit_codes() == [0]
-    elapsed_ms = checkpoint().at - since.at
-    expect elapsed_ms < 1000
   })
 }
