@@ -40,8 +40,8 @@ fn main() {
       address.port,
       talk.options,
       port => Console.line("listening on {address.line_with_port(port)}"),
-      connection => talk.handle_connection(edit connection),
-      talk.send_goodbye,
+      connection => talk.run_session(edit connection),
+      talk.finish_connection,
     )
     if not has_listened { tasks.quit(1) }
   }

@@ -25,8 +25,8 @@ fn main_with_slots(slots: Int) -> u8 {
       8090,
       listener.Options { ..talk.options, max_connections: slots },
       _ => {},
-      connection => talk.handle_connection(edit connection),
-      talk.send_goodbye,
+      connection => talk.run_session(edit connection),
+      talk.finish_connection,
     )
   }
 

@@ -1,4 +1,6 @@
-// Handles one connection: it reads each line, parses it, and sends the reply.
+// A connection's life, in order. If the listener has a slot for it, it gets a session, which waits
+// for its first byte and then answers its requests until it ends. If not, it's turned away, though
+// it may send the chair's switch first.
 import net
 import tasks
 import server/listener
@@ -8,14 +10,18 @@ import ./state
 const max_line_size = 256
 const server_full = "error server_full\n"
 
-// How long a new client has to send the chair's switch to a full server. It's short, since the
-// listener turns away only some at a time, and the chair may be behind silent ones.
-const first_line_timeout = 250ms
+// A full server waits this long for the first line of a client that it's turning away. It's short,
+// since the listener turns away only some at a time, and the chair may be behind silent ones.
+const chair_switch_timeout = 250ms
+
+// A new session can't be closed to make room for this long. So a chair who gets a slot has as long
+// to send the switch as one who doesn't.
+const eviction_delay = chair_switch_timeout
 
 pub const options: listener.Options = listener.Options {
   idle_timeout: 1h,  // A desk may have nothing to say for a whole debate.
   read_timeout: 60s,
-  first_byte_timeout_when_full: 5s - first_line_timeout,  // It starts at a session's first read.
+  first_byte_timeout_when_full: 5s - eviction_delay,  // It starts when that delay is over.
   shutdown_timeout: 4s,
   limits: tasks.Limits { cpu: :per_slice(10s), memory: 8 << 20 },
 
@@ -28,9 +34,11 @@ pub const options: listener.Options = listener.Options {
   queues_new_callers: false,
 }
 
-pub fn handle_connection(edit connection: listener.Connection) {
-  // **Connections.** A session never ends with :full, since send_goodbye would then wait for a
-  // first line. It could take the rest of a line for one, and a newcomer may need the slot at once.
+// ## A session
+
+pub fn run_session(edit connection: listener.Connection) {
+  // **Connections.** A session never ends with :full, since `finish_connection` would then wait for
+  // a first line. It could mistake the rest of a line for one, and would hold up the newcomer.
   claim never fails :full
 
   {
@@ -42,15 +50,20 @@ pub fn handle_connection(edit connection: listener.Connection) {
   }
 }
 
-// The listener may close a connection to make room, but only after its client has had the time to
-// send the chair's switch, and only until it begins to speak.
+// The listener may close a session to make room, but only from the end of `eviction_delay` until
+// its client begins to speak.
 fn wait_for_first_byte(edit connection: listener.Connection) {
   connection.mark_idle()
-
-  // Unlike a read, this wait is never ended to make room.
-  _ = connection.wait_for_input_or(tasks.Notify.new(), first_line_timeout, () => false)
-  _ = connection.peek(1)
+  wait_without_eviction(edit connection, eviction_delay)
+  _ = connection.peek(1)  // This is the only read that may be ended to make room.
   connection.evict_when_full = :never
+}
+
+// Waits for input, or until the timeout. The listener may end a read to make room, but never a
+// `wait_for_input_or`. That call also waits for a notice, so it's given one that never comes.
+fn wait_without_eviction(edit connection: listener.Connection, timeout: Duration) {
+  never_notified = tasks.Notify.new()
+  _ = connection.wait_for_input_or(never_notified, timeout, () => false)
 }
 
 fn answer_requests(edit connection: listener.Connection) {
@@ -61,9 +74,9 @@ fn answer_requests(edit connection: listener.Connection) {
     listener.Connection.read_line failed _ or listener.Connection.send failed _
   }
 
-  var has_sent_request = false
+  var has_sent_well_formed_request = false
   loop {
-    invariant has_sent_request or protocol.parse never returned _
+    invariant has_sent_well_formed_request or protocol.parse never returned _
 
     connection.mark_idle()  // A shutdown doesn't wait for a connection that is between requests.
     line = connection.read_line(max_line_size)
@@ -73,39 +86,50 @@ fn answer_requests(edit connection: listener.Connection) {
       connection.send("error {error.name}\n")
       match error {
         // Until its first well-formed request, the client may be speaking some other protocol.
-        :unknown_command if not has_sent_request => return
+        :unknown_command if not has_sent_well_formed_request => return
         :unknown_command | :bad_arguments => continue
       }
     }
 
-    has_sent_request = true
+    has_sent_well_formed_request = true
     connection.send(state.reply_to(request))
   }
 }
 
-// The listener calls this whenever a connection ends, unless handle_connection returned normally.
-pub fn send_goodbye(socket: net.Conn, reason: listener.EndReason) {
+// ## The end
+
+// The listener calls this whenever a connection ends, unless `run_session` returned normally.
+pub fn finish_connection(socket: net.Conn, reason: listener.EndReason) {
   match reason {
-    :full => {  // This client never had a session, so nothing has been read from it.
-      hear_the_chair(socket)
-      _ = Net.write(socket, server_full)
-    }
+    :full => turn_away(socket)
     :too_long => _ = Net.write(socket, "error line_too_long\n")
     :draining | :idle | :stopped(_) | :closed | :aborted => {}
   }
 }
 
+// ## A client that gets no session
+
+// Nothing has been read from this client yet.
+fn turn_away(socket: net.Conn) {
+  obey_chair_switch(socket)
+  _ = Net.write(socket, server_full)
+}
+
 // A full server can't tell the chair's console from any other, but it can tell the chair's switch.
-fn hear_the_chair(socket: net.Conn) {
-  line = tasks.limit_waits(first_line_timeout, () => read_first_line(socket)) else return
+// If that's the first line, this carries it out and sends the reply.
+fn obey_chair_switch(socket: net.Conn) {
+  line = tasks.limit_waits(chair_switch_timeout, () => read_first_line(socket)) else return
   request = protocol.parse(line) catch _ { return }
   if request is :command(:chair(_)) { _ = Net.write(socket, state.reply_to(request)) }
 }
 
 // Returns none if no whole line arrives, or it's too long.
+//
+// Only a session has a Connection, so this has to repeat the rules of its `read_line` on the bare
+// socket: a line ends with LF or CR LF, which doesn't count towards its size. Keep the two alike.
 fn read_first_line(socket: net.Conn) -> List<u8>? {
   var received = List<u8>()
-  while received.size <= max_line_size + 1 {
+  while received.size <= max_line_size + 1 {  // The extra byte may be the CR.
     if Net.read(socket, edit received, max_line_size) is not :ok(_) { return none }
     if received.find('\n') is some(end) {
       line = received[..end].strip_suffix("\r") else received[..end]
