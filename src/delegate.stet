@@ -24,6 +24,7 @@ pub data Timing { limit: Grant, warn: Millis, protect: Millis }
 
 pub type Side = government | opposition | crossbench
 
+// The order in which the sides take turns.
 pub table following(side: Side) -> Side {
   :government => :opposition
   :opposition => :crossbench

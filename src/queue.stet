@@ -141,13 +141,14 @@ pub fn Chamber.next_speaker(self) -> Size? {
 
 fn goes_before(one: Delegate, other: Delegate, side_in_turn: Side) -> Bool {
   if one.side != other.side {
-    return turns_until(one.side, side_in_turn) < turns_until(other.side, side_in_turn)
+    return sides_before(one.side, side_in_turn) < sides_before(other.side, side_in_turn)
   }
 
   if one.turns != other.turns { return one.turns < other.turns }
   one.ticket is some(mine) and other.ticket is some(theirs) and mine < theirs
 }
 
-fn turns_until(side: Side, side_in_turn: Side) -> Int {
-  (Int(side) - Int(side_in_turn)).floor_mod(Side.all.size)
+// Returns how many sides come before `side`, going round from the one whose turn it is.
+fn sides_before(side: Side, side_in_turn: Side) -> Int {
+  if side == side_in_turn { 0 } else if side == following(side_in_turn) { 1 } else { 2 }
 }
