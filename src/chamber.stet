@@ -380,6 +380,12 @@ fn Chamber.occupant_of(self, desk: Int) -> Size {
   @delegates.find_where(delegate => delegate.desk == desk) else fail Refusal.no_card
 }
 
+fn Chamber.speaker_at(self, desk: Int) -> (Size, Speech) {
+  occupant = @occupant_of(desk)
+  :speaking(speech) = @delegates[occupant].role else fail Refusal.not_speaking
+  (occupant, speech)
+}
+
 fn Chamber.check_desk(self, desk: Int) {
   if not 1 <= desk <= @setup.desks { fail Refusal.no_such_desk }
 }

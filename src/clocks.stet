@@ -83,14 +83,14 @@ pub fn Chamber.step_toward(edit self, time: Millis) {
     }
   }
 
-  elapsed = @time_until_change(time - @now)
+  elapsed = @step_length(time - @now)
   @delegates = List.filled_by(@delegates.size, index => @delegate_after(index, elapsed))
   @now += elapsed
   end_lapsed_interjections(edit @delegates)
 }
 
 // Returns how long it is until time changes anything but a clock, or `limit` if that's sooner.
-fn Chamber.time_until_change(self, limit: Millis) -> Millis {
+fn Chamber.step_length(self, limit: Millis) -> Millis {
   claim result <= limit and (result > 0 or limit == 0)
   claim every i, delegate in @delegates {
     if delegate.role is :speaking(speech) and @is_clock_running(i) {

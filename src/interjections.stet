@@ -126,12 +126,6 @@ spec fn is_answered(delegates: [Delegate], index: Int, desk: Int, offerer_desk: 
     and is_meant(delegates, index, :offerer(speaker), offerer_desk)
 }
 
-fn Chamber.speaker_at(self, desk: Int) -> (Size, Speech) {
-  occupant = @occupant_of(desk)
-  :speaking(speech) = @delegates[occupant].role else fail Refusal.not_speaking
-  (occupant, speech)
-}
-
 // Returns the delegate at `desk` if they're such a party, or with no desk, the only one who is.
 fn Chamber.choose(self, party: Party, desk: Int?) -> Size? {
   claim if succeeds and result is some(chosen) {
